@@ -1,0 +1,19 @@
+# Notes
+
+## Open questions
+- **May the head leave a peg that it has just set without rising?** SPEC.md says that a travel at
+  drilling height never passes within a peg's radius of a standing peg, and such a travel would
+  start right on one. We take the rule with no exception, so the head rises after every peg. To
+  leave some travels low, a job drills all of its holes first, and then sets the pegs on the way
+  back. If the real head can slide off a peg, one pass would do, with half the travel.
+- **Is the head a point?** The clearance is the peg's radius, as SPEC.md says, measured from the
+  peg's center to the head's. If the head has a width that matters, the caller has to add it to
+  `peg_radius`, which also keeps the pegs further apart.
+
+## Rules that must always hold
+1. A frame is accepted only when its checksum matches.
+2. Encoding and then decoding any frame gives it back unchanged.
+3. A travel at drilling height never passes within a peg's radius of a standing peg.
+4. Each peg is set exactly once, even after resends.
+5. No command is sent before the previous one is acknowledged.
+6. A refusal stops the job, and the caller is told truly which pegs were set.
