@@ -1,0 +1,129 @@
+// The frames that the client and the gantry send each other. README.md has their layout.
+
+import crc
+import ./geometry { Point }
+
+must not panic
+
+pub type Command =
+  | begin           // Starts a job, whose next command is number 1.
+  | raise           // Lifts the head above the tops of the pegs.
+  | lower           // Brings the head down to drilling height.
+  | travel(Point)   // Moves the head in a straight line, at the height that it has.
+  | drill(Point)    // Drills a hole. The head has to be there, and lowered.
+  | set_peg(Point)  // Sets a peg. The head has to be there, and lowered.
+
+pub type Refusal = jammed | out_of_reach | out_of_position | out_of_sequence
+
+// The client sends requests. The gantry's reply repeats the request's number and command.
+pub type Kind = request | acknowledged | refused(Refusal)
+
+pub data Frame { kind: Kind, sequence: u32, command: Command }
+
+pub const frame_size = 15
+
+const start_byte: u8 = 0xa5
+const checksum_at = 11
+
+pub fn Frame.encode(self) -> List<u8> {
+  claim result.size == frame_size
+
+  (opcode, place) = command_fields(@command)
+  var bytes: List<u8> = [start_byte, kind_code(@kind)]
+  bytes.put_be32(@sequence)
+  bytes.push(opcode)
+  bytes.put_be16(place.x)
+  bytes.put_be16(place.y)
+  bytes.put_be32(crc.crc32(0, bytes))
+  bytes
+}
+
+// Returns none unless the bytes are exactly one undamaged frame.
+pub fn Frame.decode(bytes: [u8]) -> Frame? {
+  // A frame is accepted only when its checksum matches.
+  claim if result is not none {
+    bytes.size == 15 and bytes.be32(11) == crc.crc32(0, bytes[..11])
+  }
+
+  if bytes.size != frame_size or bytes[0] != start_byte { return none }
+  if bytes.be32(checksum_at) != crc.crc32(0, bytes[..checksum_at]) { return none }
+
+  place = Point { x: try bytes.be16(7), y: try bytes.be16(9) }
+  Frame {
+    kind: try kind_of(bytes[1]),
+    sequence: try bytes.be32(2),
+    command: try command_of(bytes[6], place),
+  }
+}
+
+pub proof fn decoding_undoes_encoding(frame: Frame) { claim Frame.decode(frame.encode()) == frame }
+
+table kind_code(kind: Kind) -> u8 {
+  :request                   => 0x00
+  :acknowledged              => 0x01
+  :refused(:jammed)          => 0x10
+  :refused(:out_of_reach)    => 0x11
+  :refused(:out_of_position) => 0x12
+  :refused(:out_of_sequence) => 0x13
+}
+
+table kind_of(code: u8) -> Kind? {
+  0x00 => :request
+  0x01 => :acknowledged
+  0x10 => :refused(:jammed)
+  0x11 => :refused(:out_of_reach)
+  0x12 => :refused(:out_of_position)
+  0x13 => :refused(:out_of_sequence)
+  else => none
+}
+
+// A command that has no place sends zeros there, and they aren't read.
+const no_place = Point { x: 0, y: 0 }
+
+fn command_fields(command: Command) -> (u8, Point) {
+  match command {
+    :begin => ('B', no_place)
+    :raise => ('R', no_place)
+    :lower => ('L', no_place)
+    :travel(place) => ('T', place)
+    :drill(place) => ('D', place)
+    :set_peg(place) => ('S', place)
+  }
+}
+
+fn command_of(opcode: u8, place: Point) -> Command? {
+  match opcode {
+    'B' => :begin
+    'R' => :raise
+    'L' => :lower
+    'T' => :travel(place)
+    'D' => :drill(place)
+    'S' => :set_peg(place)
+    else => none
+  }
+}
+
+// Finds the frames in a stream of bytes, which may arrive in any pieces and with noise between
+// them.
+pub type FrameReader { pending: List<u8> = [], at: Size = 0 } where at <= pending.size
+
+pub fn FrameReader.new() -> FrameReader { FrameReader {} }
+
+pub fn FrameReader.push(edit self, bytes: [u8]) {
+  self = FrameReader { pending: concat([@pending[@at..], bytes]) }
+}
+
+// Returns the next undamaged frame, or none if that takes more bytes.
+pub fn FrameReader.next(edit self) -> Frame? {
+  while @pending.size - @at >= frame_size {
+    if Frame.decode(@pending[@at..@at + frame_size]) is some(frame) {
+      @at += frame_size
+      return frame
+    }
+
+    // Only one byte is skipped, since a good frame may start inside one that was cut short.
+    @at += 1
+  }
+
+  none
+}
