@@ -7,7 +7,9 @@ must not panic
 // A place on the board, measured from the gantry's home corner.
 pub data Point { x: u16, y: u16 }
 
-Point is Shown {
+pub Point is Ordered
+
+pub Point is Shown {
   fn text(self) -> Text { "({@x}, {@y})" }
 }
 
