@@ -4,8 +4,12 @@ pub module
 
 import ./core/frames
 import ./core/geometry
+import ./core/planning
 
 pub type Point = geometry.Point
+pub type Radius = geometry.Radius
+pub type Job = planning.Job
+pub type Overlap = planning.Overlap
 
 pub type Command = frames.Command
 pub type Refusal = frames.Refusal

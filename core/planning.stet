@@ -1,0 +1,138 @@
+// Turns a job into the commands that carry it out.
+
+import ./frames { Command }
+import ./geometry { Point, Radius, passes_within, pegs_overlap }
+import ./machine { Machine, after_all }
+import ./route
+
+pub data Job {
+  pegs: List<Point>,  // Where to set pegs, in any order.
+  peg_radius: Radius,
+  standing: List<Point> = [],  // The pegs that are in the board already.
+}
+
+// `peg` is one of the job's pegs, and `other` is another of them or one that's standing.
+pub data Overlap { peg: Point, other: Point }
+
+pub Overlap is Shown {
+  fn text(self) -> Text { "the peg at {@peg} would overlap the one at {@other}" }
+}
+
+// Returns the commands for a job, without sending them. They drill every hole, and then set the
+// pegs on the way back.
+pub fn Job.plan(self) -> List<Command> fails Overlap {
+  spec machine = after_all(result, @standing, @peg_radius)
+
+  // A travel at drilling height never passes within a peg's radius of a standing peg.
+  claim if succeeds { not machine.has_dragged }
+
+  // Each peg is set exactly once, with the head lowered at its place, and no other peg is set.
+  claim if succeeds {
+    is_permutation(machine.standing, @standing + @pegs) and not machine.has_missed
+  }
+
+  // A job is refused exactly when a new peg would overlap another peg.
+  claim succeeds == has_room(self)
+
+  @check_room()
+
+  stops = route.nearest_first(@pegs)
+  var planner = Planner.new(@standing, @peg_radius)
+  for hole in stops {
+    invariant planner.standing == @standing and planner.is_for(self)
+
+    planner.drill(hole)
+  }
+
+  for at, peg in stops.reversed() {
+    invariant planner.standing == @standing + stops.reversed()[..at] and planner.is_for(self)
+
+    planner.set_peg(peg)
+  }
+
+  planner.commands + [:raise]
+}
+
+// The commands so far, and how they leave the gantry. Once the head has a place, it's lowered
+// there.
+type Planner {
+  commands: List<Command>,
+  head: Point?,
+  standing: List<Point>,
+  radius: Radius,
+  standing_at_first: ProofOnly<List<Point>>,
+}
+  claim after_all(@commands, @standing_at_first, @radius) == Machine {
+    head: @head,
+    is_raised: false,
+    standing: @standing,
+    has_dragged: false,
+    has_missed: false,
+  }
+
+spec fn Planner.is_for(self, job: Job) -> Bool {
+  @radius == job.peg_radius and @standing_at_first == job.standing
+}
+
+fn Planner.new(standing: [Point], radius: Radius) -> Planner {
+  Planner {
+    commands: [:begin],
+    head: none,
+    standing,
+    radius,
+    standing_at_first: proof_only(standing),
+  }
+}
+
+fn Planner.drill(edit self, place: Point) {
+  @go_to(place)
+  @commands.push(:drill(place))
+}
+
+fn Planner.set_peg(edit self, place: Point) {
+  @go_to(place)
+  @commands.push(:set_peg(place))
+  @standing.push(place)
+}
+
+fn Planner.go_to(edit self, to: Point) {
+  claim @head == to
+
+  if @head == to { return }
+
+  if @can_stay_low(to) {
+    @commands.push(:travel(to))
+  } else {
+    @commands.push(:raise)
+    @commands.push(:travel(to))
+    @commands.push(:lower)
+  }
+
+  @head = to
+}
+
+fn Planner.can_stay_low(self, to: Point) -> Bool {
+  from = @head else return false
+
+  // The search starts at the newest peg, since that's the one that the head is most often over.
+  @standing.find_last_where(peg => passes_within(from, to, peg, @radius)) is none
+}
+
+spec fn has_room(job: Job) -> Bool {
+  every i, peg in job.pegs {
+    every other in job.standing + job.pegs[..i] { not pegs_overlap(peg, other, job.peg_radius) }
+  }
+}
+
+fn Job.check_room(self) fails Overlap {
+  claim succeeds == has_room(self)
+
+  var placed = copy @standing
+  for peg in @pegs {
+    if placed.first_where(other => pegs_overlap(peg, other, @peg_radius)) is some(other) {
+      fail Overlap { peg, other }
+    }
+
+    placed.push(peg)
+  }
+}

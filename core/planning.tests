@@ -1,0 +1,67 @@
+fn at(x: u16, y: u16) -> Point { Point { x, y } }
+
+fn lifting_to(place: Point) -> List<Command> { [:raise, :travel(place), :lower] }
+
+const left = at(100, 100)
+const right = at(300, 100)
+
+test "holes are drilled without lifting, and the head rises off each peg that it sets" {
+  expected: List<Command> = [
+    :begin,
+    :raise,
+    :travel(left),
+    :lower,
+    :drill(left),
+    :travel(right),
+    :drill(right),
+    :set_peg(right),
+    :raise,
+    :travel(left),
+    :lower,
+    :set_peg(left),
+    :raise,
+  ]
+
+  expect Job { pegs: [right, left], peg_radius: 20 }.plan() == expected
+}
+
+test "the drill is lifted over a standing peg only if that's in its way" {
+  (y, way) = each(
+    (100, lifting_to(right)),
+    (120, lifting_to(right)),
+    (121, List.filled(1, Command.travel(right))),
+  )
+
+  commands = Job { pegs: [left, right], peg_radius: 20, standing: [at(200, u16(y))] }.plan()
+  expect commands[4..].starts_with([Command.drill(left)] + way + [Command.drill(right)])
+}
+
+test "a job with no pegs only raises the head" {
+  expect Job { pegs: [], peg_radius: 20, standing: [left] }.plan() == [:begin, :raise]
+}
+
+test "a peg that's listed twice, or too near another, is refused" {
+  other = each(left, at(139, 100))
+  expect Job { pegs: [other, right, left], peg_radius: 20 }.plan() fails Overlap {
+    peg: left,
+    other,
+  }
+
+  expect Job { pegs: [right, left], peg_radius: 20, standing: [other] }.plan() fails Overlap {
+    peg: left,
+    other,
+  }
+}
+
+test "pegs may touch, and those that are standing already may even overlap" {
+  expect Job {
+    pegs: [left, at(140, 100)],
+    peg_radius: 20,
+    standing: [right, right],
+  }.plan() succeeds
+}
+
+test "an overlap names both pegs" {
+  expect "{Overlap { peg: left, other: at(110, 100) }}"
+    == "the peg at (100, 100) would overlap the one at (110, 100)"
+}
