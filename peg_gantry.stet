@@ -2,9 +2,12 @@
 
 pub module
 
+import tasks
 import ./core/frames
 import ./core/geometry
 import ./core/planning
+
+must only panic explicitly
 
 pub type Point = geometry.Point
 pub type Radius = geometry.Radius
@@ -16,3 +19,122 @@ pub type Refusal = frames.Refusal
 pub type Kind = frames.Kind
 pub type Frame = frames.Frame
 pub type FrameReader = frames.FrameReader
+
+// The serial line to one gantry, which carries one job at a time.
+pub port Gantry {
+  write(bytes: [u8]) within forever -> sent | closed
+
+  // Waits for the next bytes, which needn't be a whole frame. One that times out takes none.
+  read() within forever -> received(List<u8>) | closed
+}
+
+pub type Tries = Int where it >= 1
+
+// The gantry replies once it has finished a command, so `reply_timeout * max_tries` has to be
+// longer than its slowest one. A resend that comes too early does no harm.
+pub data Patience { reply_timeout: Duration = 2s, max_tries: Tries = 10 }
+
+pub type Cause = refused(Refusal) | no_reply | disconnected | canceled
+
+// Drills the job's holes and sets its pegs. Nothing is sent if it fails with an Overlap.
+pub fn set_pegs(job: Job, patience: Patience = Patience {}) fails Overlap | Cause
+    uses Gantry, tasks {
+  claim before send_all(commands, _) { job.plan() returns planned and commands == planned }
+  claim send_all.calls.size <= 1
+  claim if succeeds { send_all returned _ }
+  claim never uses Gantry except [send_all]
+
+  send_all(job.plan(), patience)
+}
+
+fn send_all(commands: [Command], patience: Patience) {
+  // The commands go out in order, each only after all the earlier ones were acknowledged.
+  claim before deliver(sequence, command, _, _) {
+    sequence == deliver.calls.size and commands.get(sequence) == command and deliver never failed
+  }
+
+  claim succeeds == deliver never failed
+  claim if succeeds { deliver.calls.size == commands.size }
+  claim never uses Gantry except [deliver]
+
+  // This keeps a caller's `backoff.retry` from starting the job again on a half-finished board.
+  tasks.mark_side_effect()
+
+  var reader = FrameReader.new()
+  for at, command in commands {
+    sequence = u32.of(at) else panic("a plan has fewer than 2^32 commands")
+    deliver(sequence, command, edit reader, patience)
+  }
+}
+
+// Sends one command until the gantry replies, and fails unless that's an acknowledgment.
+fn deliver(sequence: u32, command: Command, edit reader: FrameReader, patience: Patience)
+    fails Cause {
+  // A resend is the same frame again, which is how the gantry knows not to repeat the work.
+  claim before Gantry.write(bytes) {
+    bytes == Frame { kind: :request, sequence, command }.encode()
+  }
+
+  claim Gantry.write.calls.size <= patience.max_tries
+
+  // It succeeds only on an acknowledgment of this very command.
+  claim if succeeds {
+    any FrameReader.next(_) returned reply {
+      reply == Frame { kind: :acknowledged, sequence, command }
+    }
+  }
+
+  // A refusal is always passed on.
+  claim every FrameReader.next(_) returned found {
+    if found is some(reply)
+        and is_reply_to(reply, sequence, command)
+        and reply.kind is :refused(refusal) {
+      fails Cause.refused(refusal)
+    }
+  }
+
+  // Once the gantry has replied, nothing more is sent.
+  claim before Gantry.write(_) {
+    every FrameReader.next(_) returned found {
+      not (found is some(reply) and is_reply_to(reply, sequence, command))
+    }
+  }
+
+  request = Frame { kind: :request, sequence, command }
+  for _ in 0..patience.max_tries {
+    is_acknowledged =
+      tasks.limit_waits(patience.reply_timeout, () => try_once(request, edit reader))
+    if is_acknowledged { return }
+    if tasks.is_canceled() { fail :canceled }
+  }
+
+  fail :no_reply
+}
+
+// Returns true if the request is acknowledged, and false if the time runs out first.
+fn try_once(request: Frame, edit reader: FrameReader) -> Bool fails Cause {
+  match Gantry.write(request.encode()) {
+    :sent => {}
+    :timed_out | :canceled => return false
+    :closed | :malformed => fail :disconnected
+  }
+
+  loop {
+    while reader.next() is some(frame) {
+      // Anything else is a late reply to an earlier command, or the line's echo of a request.
+      if not is_reply_to(frame, request.sequence, request.command) { continue }
+      if frame.kind is :refused(refusal) { fail :refused(refusal) }
+      return true
+    }
+
+    match Gantry.read() {
+      :received(bytes) => reader.push(bytes)
+      :timed_out | :canceled => return false
+      :closed | :malformed => fail :disconnected
+    }
+  }
+}
+
+fn is_reply_to(frame: Frame, sequence: u32, command: Command) -> Bool {
+  frame.kind != :request and frame.sequence == sequence and frame.command == command
+}

@@ -115,6 +115,10 @@ pub fn FrameReader.push(edit self, bytes: [u8]) {
 
 // Returns the next undamaged frame, or none if that takes more bytes.
 pub fn FrameReader.next(edit self) -> Frame? {
+  claim if result is some(frame) {
+    @at >= frame_size and Frame.decode(@pending[@at - frame_size..@at]) == frame
+  }
+
   while @pending.size - @at >= frame_size {
     if Frame.decode(@pending[@at..@at + frame_size]) is some(frame) {
       @at += frame_size

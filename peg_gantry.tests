@@ -1,0 +1,123 @@
+fn at(x: u16, y: u16) -> Point { Point { x, y } }
+
+const radius: Radius = 20
+const left = at(100, 100)
+const middle = at(200, 100)
+const right = at(300, 100)
+
+// The way from the first hole to the second is across a peg.
+const small_job = Job { pegs: [left, right], peg_radius: radius, standing: [middle] }
+
+with Gantry = FakeGantry.new(radius, [middle])
+
+fn request(sequence: u32, command: Command) -> List<u8> {
+  Frame { kind: :request, sequence, command }.encode()
+}
+
+fn reply(kind: Kind, sequence: u32, command: Command) -> List<u8> {
+  Frame { kind, sequence, command }.encode()
+}
+
+fn frame_in(bytes: [u8]) -> Frame { Frame.decode(bytes) else panic("each write is one frame") }
+
+fn sent_frames() -> List<Frame> { Gantry.write.calls.map(call => frame_in(call.args.bytes)) }
+
+// Whether the head has been told to rise since it was last told to come down.
+fn was_told_to_rise() -> Bool {
+  sent_frames().last_where(frame => frame.command is :raise | :lower)?.command == :raise
+}
+
+fn has_received(frame: [u8]) -> Bool {
+  Gantry.read.calls.any(call => call.result is some(:received(bytes)) and bytes.contains(frame))
+}
+
+test "a job drills its holes, sets its pegs and leaves the head raised" {
+  set_pegs(small_job)
+  expect Gantry.holes == [left, right]
+  expect Gantry.standing == [middle, right, left]
+  expect Gantry.struck.is_empty() and Gantry.is_raised
+  expect Gantry.carried_out == small_job.plan()
+}
+
+test "the head is raised before each traverse across the standing peg" {
+  set_pegs(small_job)
+  expect sent_frames().count(frame => frame.command is :travel(_)) == 3
+  expect before Gantry.write(bytes) {
+    frame_in(bytes).command is not :travel(_) or was_told_to_rise()
+  }
+}
+
+test "each command waits for the previous one's acknowledgment" {
+  set_pegs(small_job)
+  commands = small_job.plan()
+  expect before Gantry.write(bytes) {
+    number = frame_in(bytes).sequence
+    number == 0 or has_received(reply(:acknowledged, number - 1, commands[number - 1]))
+  }
+}
+
+test "nothing is sent for a job whose pegs overlap" {
+  expect set_pegs(Job { ..small_job, pegs: [left, middle] }) fails Overlap {
+    peg: middle,
+    other: middle,
+  }
+
+  expect Gantry.write never called
+}
+
+test "a refusal stops the job"
+    with Gantry = FakeGantry.new(radius, [middle]).reaching(at(299, 999)) {
+  expect set_pegs(small_job) fails :refused(:out_of_reach)
+  expect sent_frames().last()?.command == :travel(right)
+  expect Gantry.standing == [middle]
+}
+
+test "only an undamaged acknowledgment of the same command counts" {
+  var damaged = reply(:acknowledged, 0, :begin)
+  damaged[14] ^= 1
+  wrong = each(
+    damaged,
+    request(0, :begin),
+    reply(:acknowledged, 1, :begin),
+    reply(:acknowledged, 0, :raise),
+    reply(:refused(:jammed), 9, :lower),
+  )
+
+  Gantry.write.answer_next(:sent)  // The first frame never reaches the gantry.
+  Gantry.read.answer_next(:received(wrong))
+  set_pegs(small_job)
+  expect sent_frames()[..3].map(frame => frame.command) == [:begin, :begin, :raise]
+}
+
+test "a line that closes stops the job" {
+  if each(true, false) {
+    Gantry.write.answer_next(each(:closed, :malformed))
+  } else {
+    Gantry.read.answer_next(each(:closed, :malformed))
+  }
+
+  expect set_pegs(small_job) fails :disconnected
+  expect Gantry.write.calls.size == 1
+}
+
+// The other tests would pass on a fake that noticed nothing.
+test "the fake reports a head that's dragged or lowered onto a peg" {
+  careless: List<Command> =
+    each([:begin, :travel(left), :travel(right)], [:begin, :raise, :travel(middle), :lower])
+
+  send_all(careless, Patience {})
+  expect Gantry.struck == [middle]
+}
+
+test "the fake refuses to work where its head isn't" {
+  careless: List<Command> =
+    each([:begin, :drill(left)], [:begin, :raise, :travel(left), :set_peg(left)])
+  expect send_all(careless, Patience {}) fails :refused(:out_of_position)
+}
+
+test "the fake refuses a frame that's neither the next nor a resend" {
+  (sequence, command) = each((u32(2), Command.raise), (u32(0), Command.raise))
+  send_all([:begin], Patience {})
+  _ = Gantry.write(request(sequence, command))
+  expect Gantry.read() == :received(reply(:refused(:out_of_sequence), sequence, command))
+}
