@@ -1,4 +1,7 @@
 // A gantry for tests, which speaks the protocol and keeps a record of what it did to the board.
+// Its faults can be combined, and come at the same moments in every run:
+//
+//     FakeGantry.new(20).corrupting_frames(period: 3).dropping_acknowledgments(period: 2)
 
 // Like a real one, it does what it's told even if that hits a peg, so check `struck`.
 pub type FakeGantry {
@@ -9,11 +12,26 @@ pub type FakeGantry {
   pub readonly carried_out: List<Command> = [],
   pub readonly head: Point = Point { x: 0, y: 0 },
   pub readonly is_raised: Bool = false,
+  pub readonly is_jammed: Bool = false,
   peg_radius: Radius,
   far_corner: Point = Point { x: u16.max_value(), y: u16.max_value() },
   reader: FrameReader = FrameReader.new(),
   last_reply: Frame? = none,
   unread: List<u8> = [],
+  corrupt_requests: Fault = Fault {},
+  corrupt_replies: Fault = Fault {},
+  dropped_acknowledgments: Fault = Fault {},
+  jams_at: Command? = none,
+}
+
+// A fault with a period of 3 hits every third frame, and one with a period of 1 hits them all.
+pub type Period = Int where it >= 1
+
+type Fault { period: Period? = none, chances: Size = 0 }
+
+fn Fault.hits_next(edit self) -> Bool {
+  @chances += 1
+  @period is some(period) and @chances % period == 0
 }
 
 pub fn FakeGantry.new(peg_radius: Radius, standing: [Point] = []) -> FakeGantry {
@@ -25,14 +43,35 @@ pub fn FakeGantry.reaching(take self, far_corner: Point) -> FakeGantry {
   FakeGantry { ..self, far_corner }
 }
 
+// It flips a bit in some of the frames that it gets, and in some of those that it sends.
+pub fn FakeGantry.corrupting_frames(take self, period: Period) -> FakeGantry {
+  FakeGantry { ..self, corrupt_requests: Fault { period }, corrupt_replies: Fault { period } }
+}
+
+// It does the work, but some of its acknowledgments never arrive.
+pub fn FakeGantry.dropping_acknowledgments(take self, period: Period) -> FakeGantry {
+  FakeGantry { ..self, dropped_acknowledgments: Fault { period } }
+}
+
+// It jams when it's given this command, and then refuses every command until `clear_jam`.
+pub fn FakeGantry.jamming_at(take self, command: Command) -> FakeGantry {
+  FakeGantry { ..self, jams_at: command }
+}
+
+pub fn FakeGantry.clear_jam(edit self) {
+  @is_jammed = false
+  @jams_at = none
+}
+
 pub FakeGantry is Gantry {
   fn write(edit self, bytes: [u8]) -> Gantry.write {
-    @reader.push(bytes)
+    @reader.push(through_noise(bytes, edit @corrupt_requests))
     while @reader.next() is some(frame) {
-      if frame.kind is :request {
-        reply = @reply_to(frame)
-        @unread.append(reply.encode())
-      }
+      if frame.kind is not :request { continue }
+
+      reply = @reply_to(frame)
+      if reply.kind is :acknowledged and @dropped_acknowledgments.hits_next() { continue }
+      @unread.append(through_noise(reply.encode(), edit @corrupt_replies))
     }
 
     :sent
@@ -42,6 +81,17 @@ pub FakeGantry is Gantry {
     if @unread.is_empty() { return :timed_out }
     :received(replace(edit @unread, []))
   }
+}
+
+// Each hit flips another bit, so that a long job has damage in every field.
+fn through_noise(bytes: [u8], edit fault: Fault) -> List<u8> {
+  var arriving = copy bytes
+  if not bytes.is_empty() and fault.hits_next() {
+    bit = fault.chances * 37 % (bytes.size * 8)
+    arriving[bit / 8] ^= u8(1 << (bit % 8))
+  }
+
+  arriving
 }
 
 fn FakeGantry.reply_to(edit self, request: Frame) -> Frame {
@@ -55,6 +105,8 @@ fn FakeGantry.reply_to(edit self, request: Frame) -> Frame {
     if request.sequence != Int(previous.sequence) + 1 { return out_of_sequence }
   }
 
+  if request.command == @jams_at { @is_jammed = true }
+
   var reply = Frame { ..request, kind: :acknowledged }
   if @refusal(request.command) is some(refusal) {
     reply.kind = :refused(refusal)
@@ -67,6 +119,8 @@ fn FakeGantry.reply_to(edit self, request: Frame) -> Frame {
 }
 
 fn FakeGantry.refusal(self, command: Command) -> Refusal? {
+  if @is_jammed { return :jammed }
+
   match command {
     :travel(to) if to.x > @far_corner.x or to.y > @far_corner.y => :out_of_reach
     :drill(place) | :set_peg(place) if @is_raised or @head != place => :out_of_position

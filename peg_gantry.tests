@@ -1,3 +1,5 @@
+import sim
+
 fn at(x: u16, y: u16) -> Point { Point { x, y } }
 
 const radius: Radius = 20
@@ -120,4 +122,100 @@ test "the fake refuses a frame that's neither the next nor a resend" {
   send_all([:begin], Patience {})
   _ = Gantry.write(request(sequence, command))
   expect Gantry.read() == :received(reply(:refused(:out_of_sequence), sequence, command))
+}
+
+type Cell = u16 where it < 8
+type FaultPeriod = Int where 2 <= it <= 6
+
+// Pegs on a grid that's so tight that many travels graze one, and some of them standing already.
+fn crowded_job(cells: [(Cell, Cell, Bool)]) -> Job {
+  var job = Job { pegs: [], peg_radius: radius }
+  for (column, row, is_standing) in cells {
+    peg = at(column * 2 * radius, row * 2 * radius)
+    if job.pegs.has(peg) or job.standing.has(peg) { continue }
+    if is_standing { job.standing.push(peg) } else { job.pegs.push(peg) }
+  }
+
+  job
+}
+
+test "each peg is set once and none is struck, whatever the line loses" (
+  cells: List<(Cell, Cell, Bool)>,
+  corrupt: FaultPeriod?,
+  drop: FaultPeriod?,
+) {
+  job = crowded_job(cells)
+  var gantry = FakeGantry.new(radius, job.standing)
+  if corrupt is some(period) { gantry = gantry.corrupting_frames(period) }
+  if drop is some(period) { gantry = gantry.dropping_acknowledgments(period) }
+
+  with Gantry = edit gantry { set_pegs(job) }
+  expect gantry.carried_out == job.plan()
+  expect gantry.holes.sorted() == job.pegs.sorted()
+  expect gantry.standing.sorted() == (job.standing + job.pegs).sorted()
+  expect gantry.struck.is_empty()
+}
+
+test "a command whose acknowledgment is dropped is resent, but isn't done twice"
+    with Gantry = FakeGantry.new(radius, [middle]).dropping_acknowledgments(period: 2) {
+  set_pegs(small_job)
+  expect sent_frames().count(frame => frame.command == :set_peg(left)) == 2
+  expect Gantry.standing == [middle, right, left]
+}
+
+test "the order of commands holds on a bad line too"
+    with Gantry = FakeGantry.new(radius, [middle]).corrupting_frames(period: 2) {
+  set_pegs(small_job)
+  commands = small_job.plan()
+  expect Gantry.write.calls.size > 2 * commands.size
+  expect before Gantry.write(bytes) {
+    frame = frame_in(bytes)
+    frame.sequence == 0
+      or has_received(reply(:acknowledged, frame.sequence - 1, commands[frame.sequence - 1]))
+  }
+
+  expect before Gantry.write(bytes) {
+    frame_in(bytes).command is not :travel(_) or was_told_to_rise()
+  }
+}
+
+test "it gives up after the last try, and the gantry has acted on no corrupt frame"
+    with Gantry = FakeGantry.new(radius).corrupting_frames(period: 1) {
+  start = Clock.monotonic()
+  expect set_pegs(small_job, Patience { reply_timeout: 1s, max_tries: 120 }) fails :no_reply
+  expect Gantry.write.calls.size == 120
+  expect (Clock.monotonic() - start).seconds() == 120
+  expect Gantry.carried_out.is_empty()
+}
+
+test "a jam at any command stops the job there" {
+  commands = small_job.plan()
+  jam = each(commands)
+  var gantry = FakeGantry.new(radius, [middle]).jamming_at(jam).corrupting_frames(period: 2)
+  with Gantry = edit gantry { expect set_pegs(small_job) fails :refused(:jammed) }
+  expect gantry.is_jammed
+  expect commands.find(jam) is some(done) and gantry.carried_out == commands[..done]
+}
+
+// A line that never goes quiet, and never has a frame on it.
+type Static {}
+
+Static is Gantry {
+  fn write(self, _bytes: [u8]) -> Gantry.write { :sent }
+
+  fn read(self) -> Gantry.read {
+    Sim.delay(100)
+    :received([0xa5, 0x01, 0x00])
+  }
+}
+
+test "endless noise doesn't put off a resend" with Gantry = Static {} {
+  expect set_pegs(small_job) fails :no_reply
+  expect Gantry.write.calls.size == 10
+}
+
+test "a canceled job sends nothing more"
+    with Gantry = FakeGantry.new(radius).dropping_acknowledgments(period: 1) {
+  expect tasks.limit_waits(3s, () => set_pegs(small_job)) fails :canceled
+  expect Gantry.write.calls.size == 2
 }
