@@ -6,6 +6,7 @@ import tasks
 import ./core/frames
 import ./core/geometry
 import ./core/planning
+import ./core/stopping
 
 must only panic explicitly
 
@@ -13,6 +14,8 @@ pub type Point = geometry.Point
 pub type Radius = geometry.Radius
 pub type Job = planning.Job
 pub type Overlap = planning.Overlap
+pub type Stopped = stopping.Stopped
+pub type Cause = stopping.Cause
 
 pub type Command = frames.Command
 pub type Refusal = frames.Refusal
@@ -34,20 +37,22 @@ pub type Tries = Int where it >= 1
 // longer than its slowest one. A resend that comes too early does no harm.
 pub data Patience { reply_timeout: Duration = 2s, max_tries: Tries = 10 }
 
-pub type Cause = refused(Refusal) | no_reply | disconnected | canceled
-
 // Drills the job's holes and sets its pegs. Nothing is sent if it fails with an Overlap.
-pub fn set_pegs(job: Job, patience: Patience = Patience {}) fails Overlap | Cause
+pub fn set_pegs(job: Job, patience: Patience = Patience {}) fails Overlap | Stopped
     uses Gantry, tasks {
   claim before send_all(commands, _) { job.plan() returns planned and commands == planned }
   claim send_all.calls.size <= 1
   claim if succeeds { send_all returned _ }
   claim never uses Gantry except [send_all]
 
-  send_all(job.plan(), patience)
+  plan = job.plan()
+  send_all(plan, patience) catch halt { fail stopping.report(job, plan, halt.at, halt.cause) }
 }
 
-fn send_all(commands: [Command], patience: Patience) {
+// Command number `at` wasn't acknowledged.
+data Halt { at: Size, cause: Cause }
+
+fn send_all(commands: [Command], patience: Patience) fails Halt {
   // The commands go out in order, each only after all the earlier ones were acknowledged.
   claim before deliver(sequence, command, _, _) {
     sequence == deliver.calls.size and commands.get(sequence) == command and deliver never failed
@@ -55,6 +60,7 @@ fn send_all(commands: [Command], patience: Patience) {
 
   claim succeeds == deliver never failed
   claim if succeeds { deliver.calls.size == commands.size }
+  claim if fails Halt { at, .. } { at < commands.size and deliver.calls.size == at + 1 }
   claim never uses Gantry except [deliver]
 
   // This keeps a caller's `backoff.retry` from starting the job again on a half-finished board.
@@ -63,7 +69,7 @@ fn send_all(commands: [Command], patience: Patience) {
   var reader = FrameReader.new()
   for at, command in commands {
     sequence = u32.of(at) else panic("a plan has fewer than 2^32 commands")
-    deliver(sequence, command, edit reader, patience)
+    deliver(sequence, command, edit reader, patience) catch cause { fail Halt { at, cause } }
   }
 }
 

@@ -69,7 +69,7 @@ test "nothing is sent for a job whose pegs overlap" {
 
 test "a refusal stops the job"
     with Gantry = FakeGantry.new(radius, [middle]).reaching(at(299, 999)) {
-  expect set_pegs(small_job) fails :refused(:out_of_reach)
+  expect set_pegs(small_job) fails Stopped { cause: :refused(:out_of_reach), .. }
   expect sent_frames().last()?.command == :travel(right)
   expect Gantry.standing == [middle]
 }
@@ -98,7 +98,7 @@ test "a line that closes stops the job" {
     Gantry.read.answer_next(each(:closed, :malformed))
   }
 
-  expect set_pegs(small_job) fails :disconnected
+  expect set_pegs(small_job) fails Stopped { cause: :disconnected, .. }
   expect Gantry.write.calls.size == 1
 }
 
@@ -114,7 +114,7 @@ test "the fake reports a head that's dragged or lowered onto a peg" {
 test "the fake refuses to work where its head isn't" {
   careless: List<Command> =
     each([:begin, :drill(left)], [:begin, :raise, :travel(left), :set_peg(left)])
-  expect send_all(careless, Patience {}) fails :refused(:out_of_position)
+  expect send_all(careless, Patience {}) fails Halt { cause: :refused(:out_of_position), .. }
 }
 
 test "the fake refuses a frame that's neither the next nor a resend" {
@@ -182,7 +182,11 @@ test "the order of commands holds on a bad line too"
 test "it gives up after the last try, and the gantry has acted on no corrupt frame"
     with Gantry = FakeGantry.new(radius).corrupting_frames(period: 1) {
   start = Clock.monotonic()
-  expect set_pegs(small_job, Patience { reply_timeout: 1s, max_tries: 120 }) fails :no_reply
+  expect set_pegs(small_job, Patience { reply_timeout: 1s, max_tries: 120 }) fails Stopped {
+    cause: :no_reply,
+    ..,
+  }
+
   expect Gantry.write.calls.size == 120
   expect (Clock.monotonic() - start).seconds() == 120
   expect Gantry.carried_out.is_empty()
@@ -192,7 +196,10 @@ test "a jam at any command stops the job there" {
   commands = small_job.plan()
   jam = each(commands)
   var gantry = FakeGantry.new(radius, [middle]).jamming_at(jam).corrupting_frames(period: 2)
-  with Gantry = edit gantry { expect set_pegs(small_job) fails :refused(:jammed) }
+  with Gantry = edit gantry {
+    expect set_pegs(small_job) fails Stopped { cause: :refused(:jammed), .. }
+  }
+
   expect gantry.is_jammed
   expect commands.find(jam) is some(done) and gantry.carried_out == commands[..done]
 }
@@ -210,12 +217,68 @@ Static is Gantry {
 }
 
 test "endless noise doesn't put off a resend" with Gantry = Static {} {
-  expect set_pegs(small_job) fails :no_reply
+  expect set_pegs(small_job) fails Stopped { cause: :no_reply, .. }
   expect Gantry.write.calls.size == 10
 }
 
 test "a canceled job sends nothing more"
     with Gantry = FakeGantry.new(radius).dropping_acknowledgments(period: 1) {
-  expect tasks.limit_waits(3s, () => set_pegs(small_job)) fails :canceled
+  expect tasks.limit_waits(3s, () => set_pegs(small_job)) fails Stopped { cause: :canceled, .. }
   expect Gantry.write.calls.size == 2
+}
+
+fn stop_of(job: Job, patience: Patience = Patience {}) -> Stopped? {
+  set_pegs(job, patience) catch Stopped(stopped) { return stopped }
+  none
+}
+
+const longer_job = Job { ..small_job, pegs: [left, right, at(400, 100), at(500, 100)] }
+
+test "a stop says which pegs are set, in doubt and left"
+    with Gantry = FakeGantry.new(radius, [middle]).jamming_at(:set_peg(right)) {
+  stopped = stop_of(longer_job) else panic("it jams")
+  expect stopped.placed == [at(500, 100), at(400, 100)]
+  expect stopped.in_doubt == right and stopped.remaining == [left]
+  expect "{stopped}"
+    == "the gantry jammed, with 2 of 4 pegs set, and the one at (300, 100) may or may not be"
+}
+
+test "a board can be finished after a jam at any command" {
+  var gantry = FakeGantry.new(radius, [middle]).jamming_at(each(longer_job.plan()))
+  stopped = with Gantry = edit gantry { stop_of(longer_job) else panic("it jams") }
+  expect gantry.standing == [middle] + stopped.placed
+
+  gantry.clear_jam()
+  rest = stopped.rest_of_job(peg => gantry.standing.has(peg))
+  with Gantry = edit gantry { set_pegs(rest) }
+  expect gantry.standing.sorted() == (longer_job.pegs + [middle]).sorted()
+  expect gantry.struck.is_empty()
+}
+
+test "a peg that was set without a word is in doubt, and isn't set again" {
+  // The sixth command sets the peg.
+  var gantry = FakeGantry.new(radius).dropping_acknowledgments(period: 6)
+  job = Job { pegs: [left], peg_radius: radius }
+  stopped = with Gantry = edit gantry {
+    stop_of(job, Patience { max_tries: 1 }) else panic("it gives up")
+  }
+
+  expect stopped.cause == :no_reply and stopped.placed.is_empty() and stopped.in_doubt == left
+  expect gantry.standing == [left]
+  expect stopped.rest_of_job(_ => true) == Job { pegs: [], peg_radius: radius, standing: [left] }
+}
+
+test "whatever is lost or late, no peg is struck or set twice, and the report is true" {
+  patience = Patience { max_tries: each(1, 3) }
+  stop = simulate(() => stop_of(longer_job, patience))
+  if stop is some(stopped) {
+    certain = [middle] + stopped.placed
+    expect Gantry.standing == certain
+      or (stopped.in_doubt is some(peg) and Gantry.standing == certain + [peg])
+
+    set_pegs(stopped.rest_of_job(peg => Gantry.standing.has(peg)))
+  }
+
+  expect Gantry.standing.sorted() == (longer_job.pegs + [middle]).sorted()
+  expect Gantry.struck.is_empty()
 }

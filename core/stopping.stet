@@ -1,0 +1,62 @@
+// What a caller learns when a job stops partway, and how it finishes the board.
+
+import ./frames { Command, Refusal }
+import ./geometry { Point }
+import ./planning { Job }
+
+pub type Cause = refused(Refusal) | no_reply | disconnected | canceled
+
+pub type Stopped {
+  pub readonly cause: Cause,
+  pub readonly placed: List<Point>,  // The pegs that the gantry said it had set.
+
+  // The peg that it was setting, if any. A lost reply, a jam or a restart may have left that one
+  // standing or not, and only a look at the board can tell.
+  pub readonly in_doubt: Point?,
+  pub readonly remaining: List<Point>,  // The pegs that it was never told to set.
+  job: Job,
+}
+
+// The report for a job whose command number `at` is the first that wasn't acknowledged.
+pub fn report(job: Job, commands: [Command], at: Size, cause: Cause) -> Stopped {
+  require at < commands.size
+
+  Stopped {
+    cause,
+    placed: commands[..at].filter_map(peg_set_by),
+    in_doubt: peg_set_by(commands[at]),
+    remaining: commands[at + 1..].filter_map(peg_set_by),
+    job,
+  }
+}
+
+fn peg_set_by(command: Command) -> Point? {
+  if command is :set_peg(peg) { peg } else { none }
+}
+
+// Returns the job that finishes the board. If a peg is in doubt, it asks `is_standing` about that.
+pub fn Stopped.rest_of_job<E>(self, is_standing: fn(Point) -> Bool fails E) -> Job fails E {
+  var rest = Job { ..@job, pegs: @remaining, standing: @job.standing + @placed }
+  if @in_doubt is some(peg) {
+    if is_standing(peg) { rest.standing.push(peg) } else { rest.pegs.push(peg) }
+  }
+
+  rest
+}
+
+pub Stopped is Shown {
+  fn text(self) -> Text {
+    doubt = if @in_doubt is some(peg) { ", and the one at {peg} may or may not be" } else { "" }
+    "{describe(@cause)}, with {@placed.size} of {@job.pegs.size.with_noun("peg", "pegs")} set{doubt}"
+  }
+}
+
+table describe(cause: Cause) -> Str {
+  :refused(:jammed)          => "the gantry jammed"
+  :refused(:out_of_reach)    => "the gantry couldn't reach a peg's place"
+  :refused(:out_of_position) => "the gantry's head wasn't where it should be"
+  :refused(:out_of_sequence) => "the gantry lost its place in the job"
+  :no_reply                  => "the gantry stopped replying"
+  :disconnected              => "the line to the gantry closed"
+  :canceled                  => "the job was canceled"
+}
