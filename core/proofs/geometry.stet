@@ -31,17 +31,11 @@ proof fn scales(low: Int, high: Int, whole: Int) {
 proof fn nearest_at_start(length: Int, along: Int, start: Int, limit: Int, part: Int, whole: Int) {
   require whole > 0, part >= 0, length >= 0, along <= 0, start > limit
   claim gap(length, along, start, part, whole) > whole * whole * limit
-
-  scales(limit, start, whole)
-  mul_nonnegative(part * part, length)
-  mul_nonnegative(part * whole, -along)
 }
 
 proof fn nearest_at_end(length: Int, along: Int, start: Int, limit: Int, part: Int, whole: Int) {
   require whole > 0, part <= whole, length >= 0, along >= length, length - 2 * along + start > limit
   claim gap(length, along, start, part, whole) > whole * whole * limit
-
-  nearest_at_start(length, length - along, length - 2 * along + start, limit, whole - part, whole)
 }
 
 proof fn square_nonnegative(n: Int) { claim n * n >= 0 }
@@ -52,7 +46,6 @@ proof fn nearest_between(length: Int, along: Int, start: Int, limit: Int, part: 
 
   scales(limit * length, start * length - along * along, whole)
   square_nonnegative(part * length - whole * along)
-  prove length * gap(length, along, start, part, whole) > length * (whole * whole * limit)
 }
 
 proof fn nearest_point_decides(from: Point, to: Point, peg: Point, radius: Int) {
@@ -70,8 +63,6 @@ proof fn nearest_point_decides(from: Point, to: Point, peg: Point, radius: Int) 
   start = dot(from, peg, peg)
   limit = radius * radius
   aside = cross(from, peg, to)
-  prove length >= 0
-  prove dot(to, peg, peg) == length - 2 * along + start
   prove aside * aside == start * length - along * along
 
   is_far = if along <= 0 {
@@ -88,7 +79,6 @@ proof fn nearest_point_decides(from: Point, to: Point, peg: Point, radius: Int) 
         if whole > 0 and 0 <= part <= whole { is_clear_at(from, to, peg, radius, part, whole) }
       }
     } by {
-      gap_decides(from, to, peg, radius, part, whole)
       if along <= 0 {
         nearest_at_start(length, along, start, limit, part, whole)
       } else if along >= length {
@@ -104,7 +94,8 @@ proof fn nearest_point_decides(from: Point, to: Point, peg: Point, radius: Int) 
   } else {
     gap_decides(from, to, peg, radius, along, length)
     mul_monotonic(start * length - along * along, limit * length, length)
-    prove length <= 1 << 34
+
+    // The nearest point is `along / length` of the way.
     prove not is_clear_at(from, to, peg, radius, along, length)
   }
 }
