@@ -23,6 +23,8 @@ pub fn distance_squared(a: Point, b: Point) -> Int {
 
 // Pegs that only touch don't overlap.
 pub fn pegs_overlap(a: Point, b: Point, radius: Radius) -> Bool {
+  claim result == ((a.x - b.x) * (a.x - b.x) + (a.y - b.y) * (a.y - b.y) < 4 * radius * radius)
+
   diameter = 2 * Int(radius)
   distance_squared(a, b) < diameter * diameter
 }
