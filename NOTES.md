@@ -17,3 +17,12 @@
 4. Each peg is set exactly once, even after resends.
 5. No command is sent before the previous one is acknowledged.
 6. A refusal stops the job, and the caller is told truly which pegs were set.
+
+## Other rules
+- A peg that's listed twice, or that's listed and already standing, is an overlap, and isn't skipped.
+- Pegs may touch. A travel that's exactly a radius from a peg's center is lifted.
+- A job raises the head before its first travel, and again when it's done, even if it has no pegs.
+- After a stop, nothing more is sent, so the head may be left lowered.
+- The job that finishes a board drills its empty holes again.
+- The client doesn't know the size of the bed. A peg that's out of reach stops the job when the
+  gantry refuses the travel, which is before any peg is set.
