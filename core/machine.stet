@@ -7,8 +7,11 @@ pub spec data Machine {
   head: Point?,  // None until the first travel, since the head may start anywhere.
   is_raised: Bool,
   standing: List<Point>,
-  has_dragged: Bool,  // A travel at drilling height came within the radius of a standing peg.
-  has_missed: Bool,   // It was told to drill or set a peg while it was raised, or somewhere else.
+  holes: List<Point>,  // Those that these commands drilled, including any that they then filled.
+  has_dragged: Bool,   // A travel at drilling height came within the radius of a standing peg.
+  has_struck: Bool,    // It came down, drilled or set a peg within the radius of a standing peg.
+  has_missed: Bool,    // It was told to drill or set a peg while it was raised, or somewhere else.
+  has_forced: Bool,    // It was told to set a peg where it hadn't drilled a hole.
 }
 
 // The machine after these commands, on a board where `standing` were there before.
@@ -17,8 +20,11 @@ pub spec fn after_all(commands: [Command], standing: [Point], radius: Int) -> Ma
     head: none,
     is_raised: false,
     standing,
+    holes: [],
     has_dragged: false,
+    has_struck: false,
     has_missed: false,
+    has_forced: false,
   }
 
   after_one(after_all(commands[..commands.size - 1], standing, radius), last, radius)
@@ -28,16 +34,20 @@ spec fn after_one(machine: Machine, command: Command, radius: Int) -> Machine {
   match command {
     :begin => machine
     :raise => Machine { ..machine, is_raised: true }
-    :lower => Machine { ..machine, is_raised: false }
+    :lower => Machine { ..pressing_down(machine, radius), is_raised: false }
     :travel(to) => Machine {
       ..machine,
       head: to,
       has_dragged: machine.has_dragged or not (machine.is_raised or is_clear(machine, to, radius)),
     }
-    :drill(place) => working_at(machine, place)
+    :drill(place) => Machine {
+      ..working_at(machine, place, radius),
+      holes: machine.holes + [place],
+    }
     :set_peg(place) => Machine {
-      ..working_at(machine, place),
+      ..working_at(machine, place, radius),
       standing: machine.standing + [place],
+      has_forced: machine.has_forced or not machine.holes.has(place),
     }
   }
 }
@@ -47,9 +57,21 @@ spec fn is_clear(machine: Machine, to: Point, radius: Int) -> Bool {
     and every peg in machine.standing { stays_clear(from, to, peg, radius) }
 }
 
-spec fn working_at(machine: Machine, place: Point) -> Machine {
+// The place is further than `radius` from the center of each peg.
+pub spec fn is_vacant(place: Point, standing: [Point], radius: Int) -> Bool {
+  every peg in standing {
+    (place.x - peg.x) * (place.x - peg.x) + (place.y - peg.y) * (place.y - peg.y) > radius * radius
+  }
+}
+
+spec fn pressing_down(machine: Machine, radius: Int) -> Machine {
+  is_safe = machine.head is some(place) and is_vacant(place, machine.standing, radius)
+  Machine { ..machine, has_struck: machine.has_struck or not is_safe }
+}
+
+spec fn working_at(machine: Machine, place: Point, radius: Int) -> Machine {
   Machine {
-    ..machine,
+    ..pressing_down(machine, radius),
     has_missed: machine.has_missed or machine.is_raised or machine.head != place,
   }
 }

@@ -1,8 +1,10 @@
 // Turns a job into the commands that carry it out.
 
+part proofs/planning
+
 import ./frames { Command }
 import ./geometry { Point, Radius, passes_within, pegs_overlap }
-import ./machine { Machine, after_all }
+import ./machine { Machine, after_all, is_vacant }
 import ./route
 
 pub data Job {
@@ -26,6 +28,17 @@ pub fn Job.plan(self) -> List<Command> fails Overlap {
   // A travel at drilling height never passes within a peg's radius of a standing peg.
   claim if succeeds { not machine.has_dragged }
 
+  // The head never comes down, drills or sets a peg within a peg's radius of a standing peg.
+  claim if succeeds { not machine.has_struck }
+
+  // Each peg's hole is drilled exactly once, before that peg is set, and no other hole is drilled.
+  claim if succeeds {
+    is_permutation(machine.holes, @pegs) and not machine.has_forced
+  }
+
+  // The head is left raised, so that the board can be taken out.
+  claim if succeeds { machine.is_raised }
+
   // Each peg is set exactly once, with the head lowered at its place, and no other peg is set.
   claim if succeeds {
     is_permutation(machine.standing, @standing + @pegs) and not machine.has_missed
@@ -37,15 +50,20 @@ pub fn Job.plan(self) -> List<Command> fails Overlap {
   @check_room()
 
   stops = route.nearest_first(@pegs)
+  proof room_in_any_order(self, stops)
+  proof room_in_any_order(self, stops.reversed())
+
   var planner = Planner.new(@standing, @peg_radius)
-  for hole in stops {
+  for at, hole in stops {
     invariant planner.standing == @standing and planner.is_for(self)
+    invariant planner.holes == stops[..at]
 
     planner.drill(hole)
   }
 
   for at, peg in stops.reversed() {
     invariant planner.standing == @standing + stops.reversed()[..at] and planner.is_for(self)
+    invariant planner.holes == stops
 
     planner.set_peg(peg)
   }
@@ -61,13 +79,17 @@ type Planner {
   standing: List<Point>,
   radius: Radius,
   standing_at_first: ProofOnly<List<Point>>,
+  holes: ProofOnly<List<Point>>,
 }
   claim after_all(@commands, @standing_at_first, @radius) == Machine {
     head: @head,
     is_raised: false,
     standing: @standing,
+    holes: @holes,
     has_dragged: false,
+    has_struck: false,
     has_missed: false,
+    has_forced: false,
   }
 
 spec fn Planner.is_for(self, job: Job) -> Bool {
@@ -81,21 +103,28 @@ fn Planner.new(standing: [Point], radius: Radius) -> Planner {
     standing,
     radius,
     standing_at_first: proof_only(standing),
+    holes: proof_only([]),
   }
 }
 
 fn Planner.drill(edit self, place: Point) {
+  proved require is_vacant(place, @standing, @radius)
+
   @go_to(place)
   @commands.push(:drill(place))
+  @holes = proof_only(@holes + [place])
 }
 
 fn Planner.set_peg(edit self, place: Point) {
+  proved require is_vacant(place, @standing, @radius) and @holes.has(place)
+
   @go_to(place)
   @commands.push(:set_peg(place))
   @standing.push(place)
 }
 
 fn Planner.go_to(edit self, to: Point) {
+  proved require is_vacant(to, @standing, @radius)
   claim @head == to
 
   if @head == to { return }
