@@ -3,12 +3,14 @@
 //
 //     FakeGantry.new(20).corrupting_frames(period: 3).dropping_acknowledgments(period: 2)
 
-// Like a real one, it does what it's told even if that hits a peg, so check `struck`.
+// Like a real one, it does what it's told even if that hits a peg or there's no hole, so check
+// `struck` and `forced`.
 pub type FakeGantry {
   pub readonly standing: List<Point>,  // A peg that was set twice is here twice.
   pub readonly holes: List<Point> = [],
   // The pegs that the lowered head came within the radius of.
   pub readonly struck: List<Point> = [],
+  pub readonly forced: List<Point> = [],  // The pegs that it set where it had drilled no hole.
   pub readonly carried_out: List<Command> = [],
   pub readonly head: Point = Point { x: 0, y: 0 },
   pub readonly is_raised: Bool = false,
@@ -142,7 +144,10 @@ fn FakeGantry.carry_out(edit self, command: Command) {
       @head = to
     }
     :drill(place) => @holes.push(place)
-    :set_peg(place) => @standing.push(place)
+    :set_peg(place) => {
+      if not @holes.has(place) { @forced.push(place) }
+      @standing.push(place)
+    }
   }
 }
 

@@ -37,7 +37,7 @@ test "a job drills its holes, sets its pegs and leaves the head raised" {
   set_pegs(small_job)
   expect Gantry.holes == [left, right]
   expect Gantry.standing == [middle, right, left]
-  expect Gantry.struck.is_empty() and Gantry.is_raised
+  expect Gantry.struck.is_empty() and Gantry.forced.is_empty() and Gantry.is_raised
   expect Gantry.carried_out == small_job.plan()
 }
 
@@ -111,6 +111,15 @@ test "the fake reports a head that's dragged or lowered onto a peg" {
   expect Gantry.struck == [middle]
 }
 
+test "the fake reports a peg that's set where it drilled no hole" {
+  send_all(
+    [:begin, :travel(left), :drill(left), :travel(at(0, 0)), :set_peg(at(0, 0))],
+    Patience {},
+  )
+
+  expect Gantry.forced == [at(0, 0)] and Gantry.standing == [middle, at(0, 0)]
+}
+
 test "the fake refuses to work where its head isn't" {
   careless: List<Command> =
     each([:begin, :drill(left)], [:begin, :raise, :travel(left), :set_peg(left)])
@@ -153,7 +162,7 @@ test "each peg is set once and none is struck, whatever the line loses" (
   expect gantry.carried_out == job.plan()
   expect gantry.holes.sorted() == job.pegs.sorted()
   expect gantry.standing.sorted() == (job.standing + job.pegs).sorted()
-  expect gantry.struck.is_empty()
+  expect gantry.struck.is_empty() and gantry.forced.is_empty()
 }
 
 test "a command whose acknowledgment is dropped is resent, but isn't done twice"
@@ -252,7 +261,7 @@ test "a board can be finished after a jam at any command" {
   rest = stopped.rest_of_job(peg => gantry.standing.has(peg))
   with Gantry = edit gantry { set_pegs(rest) }
   expect gantry.standing.sorted() == (longer_job.pegs + [middle]).sorted()
-  expect gantry.struck.is_empty()
+  expect gantry.struck.is_empty() and gantry.forced.is_empty()
 }
 
 test "a peg that was set without a word is in doubt, and isn't set again" {
@@ -280,5 +289,5 @@ test "whatever is lost or late, no peg is struck or set twice, and the report is
   }
 
   expect Gantry.standing.sorted() == (longer_job.pegs + [middle]).sorted()
-  expect Gantry.struck.is_empty()
+  expect Gantry.struck.is_empty() and Gantry.forced.is_empty()
 }

@@ -8,7 +8,7 @@ test "a ring is set in full, even over a bad line" {
     FakeGantry.new(job.peg_radius).corrupting_frames(period: 5).dropping_acknowledgments(period: 3)
   with Gantry = edit gantry { peg_gantry.set_pegs(job) }
   expect gantry.standing.sorted() == job.pegs.sorted()
-  expect gantry.struck.is_empty()
+  expect gantry.struck.is_empty() and gantry.forced.is_empty()
 }
 
 test "a jam is reported" with Gantry = FakeGantry.new(15).jamming_at(:lower) {
