@@ -97,6 +97,7 @@ fn through_noise(bytes: [u8], edit fault: Fault) -> List<u8> {
 }
 
 fn FakeGantry.reply_to(edit self, request: Frame) -> Frame {
+  // A `:begin` is never taken for a resend, or a job that jammed there couldn't be started again.
   if request.command is not :begin {
     out_of_sequence = Frame { ..request, kind: :refused(:out_of_sequence) }
     previous = @last_reply else return out_of_sequence

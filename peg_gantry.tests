@@ -133,6 +133,21 @@ test "the fake refuses a frame that's neither the next nor a resend" {
   expect Gantry.read() == :received(reply(:refused(:out_of_sequence), sequence, command))
 }
 
+test "the fake answers a repeated begin afresh, and any other resend as it did before" {
+  (sequence, command, kind) =
+    each((u32(0), Command.begin, Kind.acknowledged), (u32(1), Command.raise, Kind.refused(:jammed)))
+
+  var gantry = FakeGantry.new(radius).jamming_at(command)
+  with Gantry = edit gantry {
+    expect set_pegs(small_job) fails Stopped { cause: :refused(:jammed), .. }
+    Gantry.clear_jam()
+    _ = Gantry.write(request(sequence, command))
+    expect Gantry.read() == :received(reply(kind, sequence, command))
+  }
+
+  expect gantry.carried_out == [:begin]
+}
+
 type Cell = u16 where it < 8
 type FaultPeriod = Int where 2 <= it <= 6
 

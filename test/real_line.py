@@ -18,65 +18,94 @@ def encode(kind, sequence, opcode, x, y):
     return body + struct.pack(">I", zlib.crc32(body))
 
 
-def run(demo, pegs, jam_after=None, unplug_after=None):
-    """Returns the demo's exit code, what it printed, and the pegs that the gantry set."""
-    line, device = os.openpty()
-    tty.setraw(device)
-    command = [demo, "--pegs", str(pegs), "--device", os.ttyname(device), "--reply-timeout", "200ms"]
+class Gantry:
+    """It keeps its line, its board and its last request from one job to the next."""
+
+    def __init__(self, jam_after=None, unplug_after=None):
+        self.jam_after, self.unplug_after = jam_after, unplug_after
+        self.line, self.device = os.openpty()
+        tty.setraw(self.device)
+        self.last_request = self.last_reply = self.next_sequence = self.head = None
+        self.is_raised, self.holes, self.standing = False, [], []
+
+    def reply_to(self, frame):
+        _, _, sequence, opcode, x, y = BODY.unpack(frame[:11])
+        assert frame == encode(0, sequence, opcode, x, y)
+        if frame == self.last_request and opcode != b"B":
+            return self.last_reply
+
+        assert sequence == (0 if opcode == b"B" else self.next_sequence)
+        kind = JAMMED if len(self.standing) == self.jam_after else ACKNOWLEDGED
+        if kind == ACKNOWLEDGED:
+            self.carry_out(opcode, (x, y))
+
+        self.last_request, self.last_reply = frame, encode(kind, sequence, opcode, x, y)
+        self.next_sequence = sequence + 1
+
+        # Some replies are cut short, so that the command has to be resent.
+        return self.last_reply[:9] if sequence % 101 == 5 else self.last_reply
+
+    def carry_out(self, opcode, place):
+        if opcode in b"RL":
+            self.is_raised = opcode == b"R"
+        elif opcode == b"T":
+            assert self.is_raised or not self.standing
+            self.head = place
+        elif opcode in b"DS":
+            assert self.head == place and not self.is_raised
+            assert (place in self.holes) == (opcode == b"S")
+            (self.holes if opcode == b"D" else self.standing).append(place)
+
+
+def run(demo, gantry, pegs):
+    """Returns the demo's exit code, and what it printed."""
+    device = os.ttyname(gantry.device)
+    command = [demo, "--pegs", str(pegs), "--device", device, "--reply-timeout", "200ms"]
     client = subprocess.Popen(command, stdout=subprocess.PIPE, stderr=subprocess.STDOUT, text=True)
-    pending, last, head, is_raised, holes, standing = b"", None, None, False, [], []
+    pending = b""
     try:
         while client.poll() is None:
-            if select.select([line], [], [], 0.05)[0]:
-                pending += os.read(line, 4096)
+            if select.select([gantry.line], [], [], 0.05)[0]:
+                pending += os.read(gantry.line, 4096)
             if len(pending) < 15:
                 continue
 
             frame, pending = pending[:15], pending[15:]
-            _, _, sequence, opcode, x, y = BODY.unpack(frame[:11])
-            assert frame == encode(0, sequence, opcode, x, y)
-            if last is not None and frame == last[0]:
-                os.write(line, last[1])
-                continue
-
-            assert sequence == (0 if last is None else BODY.unpack(last[0][:11])[2] + 1)
-            if len(standing) == unplug_after:
-                os.close(line)
+            if len(gantry.standing) == gantry.unplug_after and frame != gantry.last_request:
+                os.close(gantry.line)
                 break
 
-            kind = JAMMED if len(standing) == jam_after else ACKNOWLEDGED
-            if kind == ACKNOWLEDGED and opcode in b"RL":
-                is_raised = opcode == b"R"
-            elif kind == ACKNOWLEDGED and opcode == b"T":
-                assert is_raised or not standing
-                head = (x, y)
-            elif kind == ACKNOWLEDGED and opcode in b"DS":
-                assert head == (x, y) and not is_raised and (head in holes) == (opcode == b"S")
-                (holes if opcode == b"D" else standing).append(head)
-
-            reply = encode(kind, sequence, opcode, x, y)
-            last = (frame, reply)
-
-            # Some replies are cut short, so that the command has to be resent.
-            os.write(line, reply[:9] if sequence % 101 == 5 else reply)
+            os.write(gantry.line, gantry.reply_to(frame))
 
         output = client.communicate(timeout=30)[0]
     finally:
         client.kill()
 
-    return client.returncode, output, standing
+    return client.returncode, output
 
 
 with tempfile.TemporaryDirectory() as folder:
     demo = os.path.join(folder, "ring")
     subprocess.run(["stet", "build", "demo/main.stet", "--dev", "-o", demo], check=True)
 
-    code, output, standing = run(demo, 300)
+    gantry = Gantry()
+    code, output = run(demo, gantry, 300)
     assert (code, output) == (0, "set 300 pegs\n"), output
-    assert len(standing) == len(set(standing)) == 300
+    assert len(gantry.standing) == len(set(gantry.standing)) == 300
 
-    code, output, standing = run(demo, 12, jam_after=5)
+    code, output = run(demo, Gantry(jam_after=5), 12)
     assert code == 1 and "the gantry jammed, with 5 of 12 pegs set" in output, output
 
-    code, output, standing = run(demo, 12, unplug_after=3)
+    code, output = run(demo, Gantry(unplug_after=3), 12)
     assert code == 1 and "the line to the gantry closed, with 3 of 12 pegs set" in output, output
+
+    # A job that jams at B can be started again, though its first frame is the same as the last.
+    gantry = Gantry(jam_after=0)
+    code, output = run(demo, gantry, 12)
+    assert code == 1 and "the gantry jammed, with 0 of 12 pegs set" in output, output
+    assert gantry.last_request == encode(0, 0, b"B", 0, 0)
+
+    gantry.jam_after = None
+    code, output = run(demo, gantry, 12)
+    assert (code, output) == (0, "set 12 pegs\n"), output
+    assert len(gantry.standing) == len(set(gantry.standing)) == 12
