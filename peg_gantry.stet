@@ -62,7 +62,11 @@ pub type Tries = Int where it >= 1
 
 // The gantry replies once it has finished a command, so `reply_timeout * max_tries` has to be
 // longer than its slowest one. A resend that comes too early does no harm.
-pub data Patience { reply_timeout: Duration = 2s, max_tries: Tries = 10 }
+pub data Patience {
+  reply_timeout: Duration = 2s,
+  max_tries: Tries = 10,
+  settle_time: Duration = 100ms,  // How long a job waits for an earlier job's replies to clear.
+}
 
 // Drills the job's holes and sets its pegs. Nothing is sent if it fails with an Overlap.
 pub fn set_pegs(job: Job, patience: Patience = Patience {}) fails Overlap | Stopped
@@ -88,16 +92,28 @@ fn send_all(commands: [Command], patience: Patience) fails Halt {
   claim succeeds == deliver never failed
   claim if succeeds { deliver.calls.size == commands.size }
   claim if fails Halt { at, .. } { at < commands.size and deliver.calls.size == at + 1 }
-  claim never uses Gantry except [deliver]
+  claim before deliver(_, _, _, _) { discard_old_replies returned _ }
+  claim never uses Gantry except [deliver, discard_old_replies]
 
   // This keeps a caller's `backoff.retry` from starting the job again on a half-finished board.
   tasks.mark_side_effect()
 
+  discard_old_replies(patience.settle_time)
   var reader = FrameReader.new()
   for at, command in commands {
     sequence = u32.of(at) else panic("a plan has fewer than 2^32 commands")
     deliver(sequence, command, edit reader, patience) catch cause { fail Halt { at, cause } }
   }
+}
+
+// Every job numbers its commands from 0, so a late reply to an earlier job could pass for one to
+// this job. If the line has closed, the first command finds that out.
+fn discard_old_replies(settle_time: Duration) {
+  claim never uses Gantry except [Gantry.read]
+
+  tasks.limit_waits(settle_time, () => {
+    while Gantry.read() is :received(_) {}
+  })
 }
 
 // Sends one command until the gantry replies, and fails unless that's an acknowledgment.

@@ -85,7 +85,8 @@ test "only an undamaged acknowledgment of the same command counts" {
     reply(:refused(:jammed), 9, :lower),
   )
 
-  Gantry.write.answer_next(:sent)  // The first frame never reaches the gantry.
+  Gantry.read.answer_next(:timed_out)  // The line is quiet before the job.
+  Gantry.write.answer_next(:sent)      // The first frame never reaches the gantry.
   Gantry.read.answer_next(:received(wrong))
   set_pegs(small_job)
   expect sent_frames()[..3].map(frame => frame.command) == [:begin, :begin, :raise]
@@ -95,7 +96,10 @@ test "a line that closes stops the job" {
   if each(true, false) {
     Gantry.write.answer_next(each(:closed, :malformed))
   } else {
-    Gantry.read.answer_next(each(:closed, :malformed))
+    // It closes either before the job or after the first frame, and stays closed.
+    ending: Gantry.read = each(:closed, :malformed)
+    Gantry.read.answer_next(each(:timed_out, ending))
+    Gantry.read.answer_next(ending)
   }
 
   expect set_pegs(small_job) fails Stopped { cause: :disconnected, .. }
@@ -243,6 +247,14 @@ Static is Gantry {
 test "endless noise doesn't put off a resend" with Gantry = Static {} {
   expect set_pegs(small_job) fails Stopped { cause: :no_reply, .. }
   expect Gantry.write.calls.size == 10
+}
+
+test "a job waits for the line to settle, and for no longer" {
+  sim.set_max_delay(0ms)  // Otherwise each call of the fake takes a little time.
+  settle_time = each(100ms, 3s)
+  start = Clock.monotonic()
+  set_pegs(small_job, Patience { settle_time })
+  expect Clock.monotonic() - start == settle_time
 }
 
 test "a canceled job sends nothing more"

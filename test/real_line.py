@@ -105,6 +105,8 @@ with tempfile.TemporaryDirectory() as folder:
     assert code == 1 and "the gantry jammed, with 0 of 12 pegs set" in output, output
     assert gantry.last_request == encode(0, 0, b"B", 0, 0)
 
+    # The line also holds a second refusal, as it would if B had been resent.
+    os.write(gantry.line, gantry.last_reply)
     gantry.jam_after = None
     code, output = run(demo, gantry, 12)
     assert (code, output) == (0, "set 12 pegs\n"), output
