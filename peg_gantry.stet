@@ -75,6 +75,28 @@ pub fn set_pegs(job: Job, patience: Patience = Patience {}) fails Overlap | Stop
   claim send_all.calls.size <= 1
   claim if succeeds { send_all returned _ }
   claim never uses Gantry except [send_all]
+  claim if fails Overlap { .. } { send_all never called }
+
+  // A stop is about this job, and gives the cause that ended it.
+  claim if fails Stopped(stopped) { stopped.is_about(job) and deliver failed stopped.cause }
+
+  // A peg is placed exactly when the command to set it was acknowledged, and in doubt exactly when
+  // that's the command that wasn't. The gantry was never told to set one that remains.
+  claim if fails Stopped(stopped) {
+    every peg: Point {
+      stopped.placed.has(peg) == deliver(command: :set_peg(peg)) returned _
+    }
+  }
+
+  claim if fails Stopped(stopped) {
+    every peg: Point {
+      (stopped.in_doubt == peg) == deliver(command: :set_peg(peg)) failed _
+    }
+  }
+
+  claim if fails Stopped(stopped) {
+    every peg in stopped.remaining { deliver(command: :set_peg(peg)) never called }
+  }
 
   plan = job.plan()
   send_all(plan, patience) catch halt { fail stopping.report(job, plan, halt.at, halt.cause) }
@@ -92,6 +114,14 @@ fn send_all(commands: [Command], patience: Patience) fails Halt {
   claim succeeds == deliver never failed
   claim if succeeds { deliver.calls.size == commands.size }
   claim if fails Halt { at, .. } { at < commands.size and deliver.calls.size == at + 1 }
+  claim if fails Halt { at, cause } {
+    deliver failed cause and every command: Command {
+      deliver(command: command) returned _ == commands[..at].has(command)
+        and deliver(command: command) failed _ == (commands[at] == command)
+        and deliver(command: command) called == commands[..at + 1].has(command)
+    }
+  }
+
   claim before deliver(_, _, _, _) { discard_old_replies returned _ }
   claim never uses Gantry except [deliver, discard_old_replies]
 
@@ -101,6 +131,11 @@ fn send_all(commands: [Command], patience: Patience) fails Halt {
   discard_old_replies(patience.settle_time)
   var reader = FrameReader.new()
   for at, command in commands {
+    invariant every earlier: Command {
+      deliver(command: earlier) returned _ == commands[..at].has(earlier)
+        and deliver(command: earlier) called == commands[..at].has(earlier)
+    }
+
     sequence = u32.of(at) else panic("a plan has fewer than 2^32 commands")
     deliver(sequence, command, edit reader, patience) catch cause { fail Halt { at, cause } }
   }

@@ -16,6 +16,8 @@ pub spec data Machine {
 
 // The machine after these commands, on a board where `standing` were there before.
 pub spec fn after_all(commands: [Command], standing: [Point], radius: Int) -> Machine {
+  claim result.standing == standing + pegs_set_by(commands)
+
   last = commands.last() else return Machine {
     head: none,
     is_raised: false,
@@ -28,6 +30,14 @@ pub spec fn after_all(commands: [Command], standing: [Point], radius: Int) -> Ma
   }
 
   after_one(after_all(commands[..commands.size - 1], standing, radius), last, radius)
+}
+
+// The pegs that these commands say to set, in order.
+pub spec fn pegs_set_by(commands: [Command]) -> [Point] {
+  claim every peg: Point { result.has(peg) == commands.has(:set_peg(peg)) }
+
+  last = commands.last() else return []
+  pegs_set_by(commands[..commands.size - 1]) + if last is :set_peg(peg) { [peg] } else { [] }
 }
 
 spec fn after_one(machine: Machine, command: Command, radius: Int) -> Machine {

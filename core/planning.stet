@@ -147,7 +147,7 @@ fn Planner.can_stay_low(self, to: Point) -> Bool {
   @standing.find_last_where(peg => passes_within(from, to, peg, @radius)) is none
 }
 
-spec fn has_room(job: Job) -> Bool {
+pub spec fn has_room(job: Job) -> Bool {
   every i, peg in job.pegs {
     every other in job.standing + job.pegs[..i] { not pegs_overlap(peg, other, job.peg_radius) }
   }

@@ -1,8 +1,11 @@
 // What a caller learns when a job stops partway, and how it finishes the board.
 
+part proofs/stopping
+
 import ./frames { Command, Refusal }
 import ./geometry { Point }
-import ./planning { Job }
+import ./machine { pegs_set_by }
+import ./planning { Job, has_room }
 
 pub type Cause = refused(Refusal) | no_reply | disconnected | canceled
 
@@ -16,11 +19,30 @@ pub type Stopped {
   pub readonly remaining: List<Point>,  // The pegs that it was never told to set.
   job: Job,
 }
+  // Each of the job's pegs is in exactly one of the three, and nothing else is.
+  claim is_permutation(@placed + as_list(@in_doubt) + @remaining, @job.pegs)
+  claim has_room(@job)
+
+pub spec fn as_list(peg: Point?) -> [Point] {
+  if peg is some(place) { [place] } else { [] }
+}
+
+pub spec fn Stopped.is_about(self, job: Job) -> Bool { @job == job }
 
 // The report for a job whose command number `at` is the first that wasn't acknowledged.
 pub fn report(job: Job, commands: [Command], at: Size, cause: Cause) -> Stopped {
   require at < commands.size
+  proved require has_room(job) and is_permutation(pegs_set_by(commands), job.pegs)
+  claim result.cause == cause and result.is_about(job)
+  claim result.placed == pegs_set_by(commands[..at])
+  claim as_list(result.in_doubt) == pegs_set_by([commands[at]])
+  claim result.remaining == pegs_set_by(commands[at + 1..])
+  claim every peg in result.remaining { not commands[..at + 1].has(:set_peg(peg)) }
 
+  proof picks_pegs(commands[..at])
+  proof picks_pegs(commands[at + 1..])
+  proof pegs_split_at(commands, at)
+  proof no_peg_is_listed_twice(job)
   Stopped {
     cause,
     placed: commands[..at].filter_map(peg_set_by),
@@ -36,6 +58,23 @@ fn peg_set_by(command: Command) -> Point? {
 
 // Returns the job that finishes the board. If a peg is in doubt, it asks `is_standing` about that.
 pub fn Stopped.rest_of_job<E>(self, is_standing: fn(Point) -> Bool fails E) -> Job fails E {
+  spec is_there = @in_doubt is some(peg) and is_standing(peg)
+
+  // No peg is lost or repeated, whatever the answer about the one in doubt.
+  claim if succeeds {
+    is_permutation(result.standing + result.pegs, @job.standing + @job.pegs)
+  }
+
+  // The peg in doubt is set again exactly when it isn't standing.
+  claim if succeeds {
+    result.standing == @job.standing + @placed + if is_there { as_list(@in_doubt) } else { [] }
+      and result.pegs == @remaining + if is_there { [] } else { as_list(@in_doubt) }
+      and result.peg_radius == @job.peg_radius
+  }
+
+  // That job is never refused for an overlap.
+  claim if succeeds { has_room(result) }
+
   var rest = Job { ..@job, pegs: @remaining, standing: @job.standing + @placed }
   if @in_doubt is some(peg) {
     if is_standing(peg) { rest.standing.push(peg) } else { rest.pegs.push(peg) }

@@ -1,0 +1,18 @@
+// Why the pegs that `report` picks out of a plan are the ones that its claims speak of.
+
+part of stopping
+
+proof fn picks_pegs(commands: [Command]) {
+  claim commands.filter_map(peg_set_by) == pegs_set_by(commands)
+}
+
+proof fn pegs_split_at(commands: [Command], at: Int) {
+  require 0 <= at < commands.size
+  claim pegs_set_by(commands)
+    == pegs_set_by(commands[..at]) + pegs_set_by([commands[at]]) + pegs_set_by(commands[at + 1..])
+}
+
+proof fn no_peg_is_listed_twice(job: Job) {
+  require has_room(job)
+  claim every peg: Point { job.pegs.count_of(peg) <= 1 }
+}
