@@ -8,7 +8,7 @@
   back. If the real head can slide off a peg, one pass would do, with half the travel.
 - **Should a frame say which job it belongs to?** Every job numbers its commands from 0, so a late
   reply to a stopped job can look just like one to the next job's `B` or `R`. A job discards what's
-  on the line before it starts, but a reply that's still on its way after `settle_time` can make
+  on the line before it starts, but a reply that comes after `settle_time` of quiet can make
   it send a command early, against rule 5, or stop it with the old job's refusal. Only a change to
   the protocol would rule that out, such as a random number in `B`'s unused place. We've left the
   protocol as it is, since a gantry may already speak it.

@@ -65,7 +65,7 @@ pub type Tries = Int where it >= 1
 pub data Patience {
   reply_timeout: Duration = 2s,
   max_tries: Tries = 10,
-  settle_time: Duration = 100ms,  // How long a job waits for an earlier job's replies to clear.
+  settle_time: Duration = 100ms,  // How long the line has to be quiet before a job starts.
 }
 
 // Drills the job's holes and sets its pegs. Nothing is sent if it fails with an Overlap.
@@ -128,7 +128,7 @@ fn send_all(commands: [Command], patience: Patience) fails Halt {
   // This keeps a caller's `backoff.retry` from starting the job again on a half-finished board.
   tasks.mark_side_effect()
 
-  discard_old_replies(patience.settle_time)
+  discard_old_replies(patience)
   var reader = FrameReader.new()
   for at, command in commands {
     invariant every earlier: Command {
@@ -141,13 +141,14 @@ fn send_all(commands: [Command], patience: Patience) fails Halt {
   }
 }
 
-// Every job numbers its commands from 0, so a late reply to an earlier job could pass for one to
-// this job. If the line has closed, the first command finds that out.
-fn discard_old_replies(settle_time: Duration) {
+// Reads until the line is quiet. Every job numbers its commands from 0, so a late reply to an
+// earlier job could pass for one to this job. If the line has closed, the first command finds out.
+fn discard_old_replies(patience: Patience) {
   claim never uses Gantry except [Gantry.read]
 
-  tasks.limit_waits(settle_time, () => {
-    while Gantry.read() is :received(_) {}
+  // The outer limit is for a line that's never quiet.
+  tasks.limit_waits(patience.settle_time + patience.reply_timeout, () => {
+    while tasks.limit_waits(patience.settle_time, () => Gantry.read()) is :received(_) {}
   })
 }
 

@@ -152,11 +152,11 @@ test "the fake answers a repeated begin afresh, and any other resend as it did b
   expect gantry.carried_out == [:begin]
 }
 
-type Cell = u16 where it < 8
+pub type Cell = u16 where it < 8
 type FaultPeriod = Int where 2 <= it <= 6
 
 // Pegs on a grid that's so tight that many travels graze one, and some of them standing already.
-fn crowded_job(cells: [(Cell, Cell, Bool)]) -> Job {
+pub fn crowded_job(cells: [(Cell, Cell, Bool)]) -> Job {
   var job = Job { pegs: [], peg_radius: radius }
   for (column, row, is_standing) in cells {
     peg = at(column * 2 * radius, row * 2 * radius)
@@ -247,6 +247,13 @@ Static is Gantry {
 test "endless noise doesn't put off a resend" with Gantry = Static {} {
   expect set_pegs(small_job) fails Stopped { cause: :no_reply, .. }
   expect Gantry.write.calls.size == 10
+}
+
+test "endless noise puts off the start by only one reply timeout" with Gantry = Static {} {
+  start = Clock.monotonic()
+  patience = Patience { settle_time: 1s, reply_timeout: 5s, max_tries: 1 }
+  expect set_pegs(small_job, patience) fails Stopped { cause: :no_reply, .. }
+  expect (Clock.monotonic() - start).seconds() == 1 + 5 + 5
 }
 
 test "a job waits for the line to settle, and for no longer" {

@@ -1,6 +1,8 @@
 // Jobs that stop, and the jobs that follow them on the same line.
 
-import ./peg_gantry { FakeGantry, Frame, Gantry, Job, Patience, Point, Stopped }
+import ./peg_gantry {
+  Cause, Cell, FakeGantry, Frame, Gantry, Job, Patience, Point, Stopped, crowded_job,
+}
 
 // What happens to one frame that the client writes.
 type Fate =
@@ -24,6 +26,7 @@ type BadLine {
   arrived: List<Reply> = [],
 
   // These are about the current job alone.
+  is_unplugged: Bool = false,
   sent: List<Frame> = [],
   heard: List<Frame> = [],
   sent_early: List<Frame> = [],  // It hadn't heard its own previous command acknowledged.
@@ -36,7 +39,8 @@ BadLine is Gantry {
     @sent.push(request)
 
     fate: Fate = if @fates.is_empty() { :answered } else { @fates.remove(0) }
-    if fate is :unplugged { return :closed }
+    @is_unplugged = fate is :unplugged
+    if @is_unplugged { return :closed }
     if fate is :lost { return :sent }
     if fate is :jams | :jams_slowly { @gantry = @gantry.jamming_at(request.command) }
 
@@ -110,6 +114,14 @@ test "the first job's late refusal doesn't stop the second" {
   expect line.gantry.standing.sorted() == two_pegs.pegs
 }
 
+test "old replies are discarded even if they take longer than the settle time to read" {
+  var line = line_for(two_pegs)
+  fates = List.filled(200, Fate.jams_slowly)
+  expect run(edit line, two_pegs, fates, max_tries: 200)?.cause == :no_reply
+  line.let_replies_arrive()
+  expect run(edit line, two_pegs, []) is none
+}
+
 // The first job hears one of the two replies to its `:begin`, and neither of those to its `:raise`.
 const slow_start: List<Fate> = [:reply_late, :reply_one_behind, :reply_late, :reply_late]
 
@@ -131,5 +143,83 @@ test "a board is finished on a line that holds late replies, wherever the first 
 
   expect run(edit line, stopped.rest_of_job(peg => line.gantry.standing.has(peg)), [:lost]) is none
   expect line.sent_early.is_empty()
-  expect line.gantry.standing.sorted() == two_pegs.pegs and line.gantry.struck.is_empty()
+  expect_finished(line, two_pegs)
+}
+
+// Compares a report with the frames that the line saw, and with the board.
+fn expect_true_report(stopped: Stopped, job: Job, line: BadLine) {
+  last = line.sent.last() else panic("a job that stops has sent something")
+  acknowledged = line.heard.filter(reply => reply.kind is :acknowledged).map(reply => reply.command)
+  sent = line.sent.map(request => request.command)
+
+  expect stopped.placed.sorted() == job.pegs.filter(peg => acknowledged.has(:set_peg(peg))).sorted()
+  expect stopped.in_doubt == job.pegs.first_where(peg => last.command == :set_peg(peg))
+  expect stopped.remaining.sorted() == job.pegs.filter(peg => not sent.has(:set_peg(peg))).sorted()
+
+  certain = job.standing + stopped.placed
+  expect line.gantry.standing == certain
+    or (stopped.in_doubt is some(peg) and line.gantry.standing == certain + [peg])
+
+  is_jammed = line.heard.has(Frame { ..last, kind: :refused(:jammed) })
+  cause: Cause = if line.is_unplugged {
+    :disconnected
+  } else if is_jammed {
+    :refused(:jammed)
+  } else {
+    :no_reply
+  }
+
+  expect stopped.cause == cause
+}
+
+fn expect_finished(line: BadLine, job: Job) {
+  expect line.gantry.standing.sorted() == (job.standing + job.pegs).sorted()
+  expect line.gantry.struck.is_empty() and line.gantry.forced.is_empty()
+}
+
+type Percent = Int where 0 <= it <= 100
+type FewTries = Int where 1 <= it <= 3
+
+// A job whose trouble starts when it has `percent_left` of its commands to go.
+data Attempt { percent_left: Percent, trouble: List<Fate>, max_tries: FewTries }
+
+fn Attempt.fates_for(self, job: Job) -> List<Fate> {
+  List.filled(job.plan().size * (100 - @percent_left) / 100, Fate.answered) + @trouble
+}
+
+test "however often a job stops, each report is true and the board gets finished" (
+  cells: List<(Cell, Cell, Bool)>,
+  attempts: List<Attempt>,
+) {
+  whole_job = crowded_job(cells)
+  var job = copy whole_job, line = line_for(whole_job)
+  for attempt in attempts {
+    stop = run(edit line, job, attempt.fates_for(job), attempt.max_tries)
+    expect line.sent_early.is_empty()
+    stopped = stop else return expect_finished(line, whole_job)
+    expect_true_report(stopped, job, line)
+
+    line.let_replies_arrive()
+    job = stopped.rest_of_job(peg => line.gantry.standing.has(peg))
+  }
+
+  expect run(edit line, job, []) is none
+  expect_finished(line, whole_job)
+}
+
+// These replies outlast the settle time, so a job may take them for its own, and stop or go early.
+test "replies that arrive during a later job never get a peg struck or set twice" (
+  cells: List<(Cell, Cell, Bool)>,
+  attempts: List<(List<Fate>, FewTries)>,
+) {
+  whole_job = crowded_job(cells)
+  var job = copy whole_job, line = line_for(whole_job)
+  for (fates, max_tries) in attempts {
+    stopped = run(edit line, job, fates, max_tries) else return expect_finished(line, whole_job)
+    job = stopped.rest_of_job(peg => line.gantry.standing.has(peg))
+  }
+
+  line.let_replies_arrive()
+  expect run(edit line, job, []) is none
+  expect_finished(line, whole_job)
 }
