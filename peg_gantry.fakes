@@ -3,6 +3,8 @@
 //
 //     FakeGantry.new(20).corrupting_frames(period: 3).dropping_acknowledgments(period: 2)
 
+import ./core/responder { Responder }
+
 // Like a real one, it does what it's told even if that hits a peg or there's no hole, so check
 // `struck` and `forced`.
 pub type FakeGantry {
@@ -18,7 +20,7 @@ pub type FakeGantry {
   peg_radius: Radius,
   far_corner: Point = Point { x: u16.max_value(), y: u16.max_value() },
   reader: FrameReader = FrameReader.new(),
-  last_reply: Frame? = none,
+  responder: Responder = Responder.new(),
   unread: List<u8> = [],
   corrupt_requests: Fault = Fault {},
   corrupt_replies: Fault = Fault {},
@@ -97,32 +99,18 @@ fn through_noise(bytes: [u8], edit fault: Fault) -> List<u8> {
 }
 
 fn FakeGantry.reply_to(edit self, request: Frame) -> Frame {
-  // A `:begin` is never taken for a resend, or a job that jammed there couldn't be started again.
-  if request.command is not :begin {
-    out_of_sequence = Frame { ..request, kind: :refused(:out_of_sequence) }
-    previous = @last_reply else return out_of_sequence
-    if request.sequence == previous.sequence and request.command == previous.command {
-      return previous
-    }
-
-    if request.sequence != Int(previous.sequence) + 1 { return out_of_sequence }
+  answer = @responder.answer(request, @refusal(request.command))
+  match answer.action {
+    :carry_out => @carry_out(request.command)
+    :refuse => if request.command == @jams_at { @is_jammed = true }
+    :skip => {}
   }
 
-  if request.command == @jams_at { @is_jammed = true }
-
-  var reply = Frame { ..request, kind: :acknowledged }
-  if @refusal(request.command) is some(refusal) {
-    reply.kind = :refused(refusal)
-  } else {
-    @carry_out(request.command)
-  }
-
-  @last_reply = reply
-  reply
+  answer.reply
 }
 
 fn FakeGantry.refusal(self, command: Command) -> Refusal? {
-  if @is_jammed { return :jammed }
+  if @is_jammed or command == @jams_at { return :jammed }
 
   match command {
     :travel(to) if to.x > @far_corner.x or to.y > @far_corner.y => :out_of_reach

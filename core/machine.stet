@@ -40,6 +40,10 @@ pub spec fn pegs_set_by(commands: [Command]) -> [Point] {
   pegs_set_by(commands[..commands.size - 1]) + if last is :set_peg(peg) { [peg] } else { [] }
 }
 
+pub proof fn pegs_of_parts(first: [Command], second: [Command]) {
+  claim pegs_set_by(first + second) == pegs_set_by(first) + pegs_set_by(second)
+}
+
 spec fn after_one(machine: Machine, command: Command, radius: Int) -> Machine {
   match command {
     :begin => machine

@@ -44,6 +44,9 @@ pub fn Job.plan(self) -> List<Command> fails Overlap {
     is_permutation(machine.standing, @standing + @pegs) and not machine.has_missed
   }
 
+  // It restarts the gantry's numbering first, and at no other time.
+  claim if succeeds { result.first() == :begin and not result[1..].has(:begin) }
+
   // A job is refused exactly when a new peg would overlap another peg.
   claim succeeds == has_room(self)
 
@@ -91,6 +94,7 @@ type Planner {
     has_missed: false,
     has_forced: false,
   }
+  claim @commands.first() == :begin and not @commands[1..].has(:begin)
 
 spec fn Planner.is_for(self, job: Job) -> Bool {
   @radius == job.peg_radius and @standing_at_first == job.standing

@@ -42,7 +42,7 @@ pub fn report(job: Job, commands: [Command], at: Size, cause: Cause) -> Stopped 
   proof picks_pegs(commands[..at])
   proof picks_pegs(commands[at + 1..])
   proof pegs_split_at(commands, at)
-  proof no_peg_is_listed_twice(job)
+  proof planning.no_peg_is_listed_twice(job)
   Stopped {
     cause,
     placed: commands[..at].filter_map(peg_set_by),

@@ -1,8 +1,13 @@
-// Why a job that has room for its pegs has room for them in whatever order they're set.
+// What follows when a job has room for its pegs.
 
 part of planning
 
 proof fn room_in_any_order(job: Job, order: [Point]) {
   require has_room(job), is_permutation(order, job.pegs)
   claim every i, peg in order { is_vacant(peg, job.standing + order[..i], job.peg_radius) }
+}
+
+pub proof fn no_peg_is_listed_twice(job: Job) {
+  require has_room(job)
+  claim every peg: Point { job.pegs.count_of(peg) <= 1 }
 }

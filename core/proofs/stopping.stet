@@ -11,8 +11,3 @@ proof fn pegs_split_at(commands: [Command], at: Int) {
   claim pegs_set_by(commands)
     == pegs_set_by(commands[..at]) + pegs_set_by([commands[at]]) + pegs_set_by(commands[at + 1..])
 }
-
-proof fn no_peg_is_listed_twice(job: Job) {
-  require has_room(job)
-  claim every peg: Point { job.pegs.count_of(peg) <= 1 }
-}
