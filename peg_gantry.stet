@@ -41,6 +41,9 @@ pub fn SerialLine.new(take device: net.Conn) -> SerialLine { SerialLine { device
 // These take `edit self` so that two tasks can't share a line, and mix up their jobs' frames.
 pub SerialLine is Gantry {
   fn write(edit self, bytes: [u8]) -> Gantry.write uses network.io {
+    claim before Net.write(_, written) { written == bytes }
+    claim Net.write.calls.size == 1
+
     match Net.write(@device, bytes) {
       :sent => :sent
       :closed | :malformed => :closed
@@ -162,28 +165,24 @@ fn deliver(sequence: u32, command: Command, edit reader: FrameReader, patience: 
 
   claim Gantry.write.calls.size <= patience.max_tries
 
-  // It succeeds only on an acknowledgment of this very command.
-  claim if succeeds {
-    any FrameReader.next(_) returned reply {
-      reply == Frame { kind: :acknowledged, sequence, command }
-    }
+  // It succeeds exactly on an acknowledgment of this very command.
+  claim succeeds == has_heard(:acknowledged, sequence, command)
+
+  // A refusal is always passed on, and never made up.
+  claim every refusal: Refusal {
+    fails Cause.refused(refusal) == has_heard(:refused(refusal), sequence, command)
   }
 
-  // A refusal is always passed on.
-  claim every FrameReader.next(_) returned found {
-    if found is some(reply)
-        and is_reply_to(reply, sequence, command)
-        and reply.kind is :refused(refusal) {
-      fails Cause.refused(refusal)
-    }
-  }
+  // It gives up on a silent gantry only after the last try.
+  claim if fails Cause.no_reply { Gantry.write.calls.size == patience.max_tries }
 
   // Once the gantry has replied, nothing more is sent.
   claim before Gantry.write(_) {
-    every FrameReader.next(_) returned found {
-      not (found is some(reply) and is_reply_to(reply, sequence, command))
-    }
+    every kind: Kind { kind is :request or not has_heard(kind, sequence, command) }
   }
+
+  // The replies are looked for only in what came from the gantry.
+  claim before FrameReader.push(_, bytes) { last Gantry.read returned :received(bytes) }
 
   request = Frame { kind: :request, sequence, command }
   for _ in 0..patience.max_tries {
@@ -194,6 +193,10 @@ fn deliver(sequence: u32, command: Command, edit reader: FrameReader, patience: 
   }
 
   fail :no_reply
+}
+
+spec fn has_heard(kind: Kind, sequence: u32, command: Command) -> Bool {
+  any FrameReader.next(_) returned found { found == Frame { kind, sequence, command } }
 }
 
 // Returns true if the request is acknowledged, and false if the time runs out first.

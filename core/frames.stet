@@ -110,6 +110,8 @@ pub type FrameReader { pending: List<u8> = [], at: Size = 0 } where at <= pendin
 pub fn FrameReader.new() -> FrameReader { FrameReader {} }
 
 pub fn FrameReader.push(edit self, bytes: [u8]) {
+  claim @pending[@at..] == (old @pending)[old @at..] + bytes
+
   self = FrameReader { pending: concat([@pending[@at..], bytes]) }
 }
 
@@ -118,6 +120,15 @@ pub fn FrameReader.next(edit self) -> Frame? {
   claim if result is some(frame) {
     @at >= frame_size and Frame.decode(@pending[@at - frame_size..@at]) == frame
   }
+
+  // It reads no byte twice, and passes over no frame.
+  claim @pending == old @pending and @at - bytes_in(result) >= old @at
+  claim every start in old @at..@at - bytes_in(result) {
+    start + frame_size <= @pending.size
+      and Frame.decode(@pending[start..start + frame_size]) is none
+  }
+
+  claim if result is none { @pending.size - @at < frame_size }
 
   while @pending.size - @at >= frame_size {
     if Frame.decode(@pending[@at..@at + frame_size]) is some(frame) {
@@ -130,4 +141,8 @@ pub fn FrameReader.next(edit self) -> Frame? {
   }
 
   none
+}
+
+spec fn bytes_in(found: Frame?) -> Int {
+  if found is none { 0 } else { frame_size }
 }
