@@ -1,3 +1,5 @@
+import backoff
+import error
 import sim
 
 fn at(x: u16, y: u16) -> Point { Point { x, y } }
@@ -137,6 +139,12 @@ test "the fake refuses a frame that's neither the next nor a resend" {
   expect Gantry.read() == :received(reply(:refused(:out_of_sequence), sequence, command))
 }
 
+test "a fake that has just been switched on won't join a job partway" {
+  _ = Gantry.write(request(1, :raise))
+  expect Gantry.read() == :received(reply(:refused(:out_of_sequence), 1, :raise))
+  expect Gantry.carried_out.is_empty()
+}
+
 test "the fake answers a repeated begin afresh, and any other resend as it did before" {
   (sequence, command, kind) =
     each((u32(0), Command.begin, Kind.acknowledged), (u32(1), Command.raise, Kind.refused(:jammed)))
@@ -182,6 +190,44 @@ test "each peg is set once and none is struck, whatever the line loses" (
   expect gantry.holes.sorted() == job.pegs.sorted()
   expect gantry.standing.sorted() == (job.standing + job.pegs).sorted()
   expect gantry.struck.is_empty() and gantry.forced.is_empty()
+}
+
+test "a peg that's out of reach stops the job before any peg is set" (
+  cells: List<(Cell, Cell, Bool)>,
+  last_column: Cell,
+  last_row: Cell,
+) {
+  job = crowded_job(cells)
+  corner = at(last_column * 2 * radius, last_row * 2 * radius)
+  var gantry = FakeGantry.new(radius, job.standing).reaching(corner)
+  stop = with Gantry = edit gantry { stop_of(job) }
+
+  expect (stop is none) == job.pegs.all(peg => peg.x <= corner.x and peg.y <= corner.y)
+  if stop is some(stopped) {
+    expect stopped.cause == :refused(:out_of_reach) and gantry.standing == job.standing
+    expect stopped.remaining.sorted() == job.pegs.sorted()
+  }
+}
+
+test "after its first travel, the head is lifted only where a peg is in its way" (
+  cells: List<(Cell, Cell, Bool)>,
+) {
+  job = crowded_job(cells)
+  var head: Point? = none, is_raised = false, standing = copy job.standing
+  for command in job.plan() {
+    match command {
+      :raise | :lower => is_raised = command is :raise
+      :travel(to) => {
+        if head is some(from) {
+          expect is_raised == standing.any(peg => geometry.passes_within(from, to, peg, radius))
+        }
+
+        head = to
+      }
+      :set_peg(peg) => standing.push(peg)
+      :begin | :drill(_) => {}
+    }
+  }
 }
 
 test "a command whose acknowledgment is dropped is resent, but isn't done twice"
@@ -296,6 +342,17 @@ test "a board can be finished after a jam at any command" {
   with Gantry = edit gantry { set_pegs(rest) }
   expect gantry.standing.sorted() == (longer_job.pegs + [middle]).sorted()
   expect gantry.struck.is_empty() and gantry.forced.is_empty()
+}
+
+test "a caller's retry doesn't start a stopped job again"
+    with Gantry = FakeGantry.new(radius, [middle]).jamming_at(:set_peg(left)) {
+  var attempts = 0
+  backoff.retry(() => {
+    attempts += 1
+    set_pegs(small_job) catch _ { fail error.new(503, "the gantry is busy") }
+  }) catch _ {}
+
+  expect attempts == 1
 }
 
 test "a peg that was set without a word is in doubt, and isn't set again" {

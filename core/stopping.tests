@@ -1,0 +1,14 @@
+test "a stop's message gives its cause" {
+  (cause, words) = each(
+    (Cause.refused(:jammed), "the gantry jammed"),
+    (Cause.refused(:out_of_reach), "the gantry couldn't reach a peg's place"),
+    (Cause.refused(:out_of_position), "the gantry's head wasn't where it should be"),
+    (Cause.refused(:out_of_sequence), "the gantry lost its place in the job"),
+    (Cause.no_reply, "the gantry stopped replying"),
+    (Cause.disconnected, "the line to the gantry closed"),
+    (Cause.canceled, "the job was canceled"),
+  )
+
+  job = Job { pegs: [Point { x: 100, y: 100 }], peg_radius: 20 }
+  expect "{report(job, job.plan(), 0, cause)}" == "{words}, with 0 of 1 peg set"
+}
