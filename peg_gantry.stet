@@ -134,11 +134,6 @@ fn send_all(commands: [Command], patience: Patience) fails Halt {
   discard_old_replies(patience)
   var reader = FrameReader.new()
   for at, command in commands {
-    invariant every earlier: Command {
-      deliver(command: earlier) returned _ == commands[..at].has(earlier)
-        and deliver(command: earlier) called == commands[..at].has(earlier)
-    }
-
     sequence = u32.of(at) else panic("a plan has fewer than 2^32 commands")
     deliver(sequence, command, edit reader, patience) catch cause { fail Halt { at, cause } }
   }

@@ -36,7 +36,11 @@ pub fn receive(commands: [Command], at_first: Responder, arrivals: [Arrival]) ->
   var gantry = copy at_first, run = Run {}, number = 0
   for at, arrival in arrivals {
     invariant 0 <= number < commands.size and number <= run.acknowledged <= number + 1
+
+    // The work so far is just what has been acknowledged.
     invariant run.work == commands[1..max(run.acknowledged, 1)]
+
+    // The gantry remembers whether it did the current command, so a resend can't change that.
     invariant if number > 0 or run.acknowledged > 0 {
       gantry.remembered() is some(reply)
         and reply.sequence == number

@@ -53,20 +53,13 @@ pub fn Job.plan(self) -> List<Command> fails Overlap {
   @check_room()
 
   stops = route.nearest_first(@pegs)
-  proof room_in_any_order(self, stops)
   proof room_in_any_order(self, stops.reversed())
 
   var planner = Planner.new(@standing, @peg_radius)
-  for at, hole in stops {
-    invariant planner.standing == @standing and planner.is_for(self)
-    invariant planner.holes == stops[..at]
-
-    planner.drill(hole)
-  }
+  for hole in stops { planner.drill(hole) }
 
   for at, peg in stops.reversed() {
     invariant planner.standing == @standing + stops.reversed()[..at] and planner.is_for(self)
-    invariant planner.holes == stops
 
     planner.set_peg(peg)
   }

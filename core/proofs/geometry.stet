@@ -63,6 +63,8 @@ proof fn nearest_point_decides(from: Point, to: Point, peg: Point, radius: Int) 
   start = dot(from, peg, peg)
   limit = radius * radius
   aside = cross(from, peg, to)
+
+  // This is Lagrange's identity, which turns the code's cross product into `gap`'s terms.
   prove aside * aside == start * length - along * along
 
   is_far = if along <= 0 {
@@ -92,6 +94,7 @@ proof fn nearest_point_decides(from: Point, to: Point, peg: Point, radius: Int) 
   } else if along >= length {
     prove not is_clear_at(from, to, peg, radius, 1, 1)
   } else {
+    // `gap` is what `is_clear_at` compares, multiplied out.
     gap_decides(from, to, peg, radius, along, length)
     mul_monotonic(start * length - along * along, limit * length, length)
 
