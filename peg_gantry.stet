@@ -78,6 +78,7 @@ pub fn set_pegs(job: Job, patience: Patience = Patience {}) fails Overlap | Stop
   claim send_all.calls.size <= 1
   claim if succeeds { send_all returned _ }
   claim never uses Gantry except [send_all]
+  claim fails Overlap { .. } == not planning.has_room(job)
   claim if fails Overlap { .. } { send_all never called }
 
   // A stop is about this job, and gives the cause that ended it.

@@ -4,7 +4,7 @@
 import ./core/frames { Command, Frame, Refusal }
 import ./core/geometry { Point }
 import ./core/machine { pegs_set_by }
-import ./core/planning { Job }
+import ./core/planning { Job, has_room }
 import ./core/responder { Responder }
 
 // A request that reaches the gantry. One that's lost or damaged is just left out. The line keeps
@@ -13,6 +13,11 @@ import ./core/responder { Responder }
 pub data Arrival {
   has_moved_on: Bool,  // The client had heard that acknowledgment.
   refusal: Refusal?,   // Why the machine can't do anything new at that moment, if it can't.
+}
+
+// Nothing was resent, and the machine was able to do every command.
+spec fn is_smooth(arrivals: [Arrival]) -> Bool {
+  every arrival in arrivals { arrival.has_moved_on and arrival.refusal is none }
 }
 
 pub data Run {
@@ -29,9 +34,7 @@ pub fn receive(commands: [Command], at_first: Responder, arrivals: [Arrival]) ->
   claim result.work == commands[1..max(result.acknowledged, 1)]
 
   // It refuses nothing that the machine can do, so on a good line the job gets done.
-  claim if arrivals.all(arrival => arrival.has_moved_on and arrival.refusal is none) {
-    result.acknowledged == min(arrivals.size, commands.size)
-  }
+  claim if is_smooth(arrivals) { result.acknowledged == min(arrivals.size, commands.size) }
 
   var gantry = copy at_first, run = Run {}, number = 0
   for at, arrival in arrivals {
@@ -48,7 +51,7 @@ pub fn receive(commands: [Command], at_first: Responder, arrivals: [Arrival]) ->
         and (number == 0 or (reply.kind is :acknowledged) == (run.acknowledged > number))
     }
 
-    invariant if arrivals[..at].all(arrival => arrival.has_moved_on and arrival.refusal is none) {
+    invariant if is_smooth(arrivals[..at]) {
       run.acknowledged == min(at, commands.size) and (at == 0 or run.acknowledged == number + 1)
     }
 
@@ -78,6 +81,10 @@ pub fn receive_job(job: Job, at_first: Responder, arrivals: [Arrival]) -> (List<
 
   // Once the plan is acknowledged, each peg has been set exactly once, even after resends.
   claim if succeeds and result.1 { is_permutation(pegs_set_by(result.0), job.pegs) }
+
+  // A job that has room for its pegs does get that far, if nothing goes wrong.
+  claim succeeds == has_room(job)
+  claim if succeeds and is_smooth(arrivals) { result.1 == (arrivals.size >= job.plan().size) }
 
   plan = job.plan()
   run = receive(plan, at_first, arrivals)
