@@ -15,15 +15,16 @@ type Fate =
   | jams_slowly  // The refusal stays on the way.
   | unplugged
 
-data Reply { frame: Frame, job_number: Int }
+data InFlight { frame: Frame, job_number: Int }
 
 // A line to the fake that keeps its frames in order, and knows which job each reply was meant for.
 type BadLine {
   gantry: FakeGantry,
   fates: List<Fate> = [],  // Once these run out, every frame is answered.
   job_number: Int = 0,
-  on_the_way: List<Reply> = [],
-  arrived: List<Reply> = [],
+  held_up: List<InFlight> = [],  // These requests reach the gantry just before the next that does.
+  on_the_way: List<InFlight> = [],
+  arrived: List<InFlight> = [],
 
   // These are about the current job alone.
   is_unplugged: Bool = false,
@@ -42,12 +43,14 @@ BadLine is Gantry {
     @is_unplugged = fate is :unplugged
     if @is_unplugged { return :closed }
     if fate is :lost { return :sent }
+
+    @let_requests_arrive()
     if fate is :jams | :jams_slowly { @gantry = @gantry.jamming_at(request.command) }
 
     reply = reply_from(edit @gantry, bytes)
     if fate is :reply_lost { return :sent }
 
-    @on_the_way.push(Reply { frame: reply, job_number: @job_number })
+    @on_the_way.push(InFlight { frame: reply, job_number: @job_number })
     if fate is :reply_one_behind { @arrived.push(@on_the_way.remove(0)) }
     if fate is :answered | :jams { @let_replies_arrive() }
     :sent
@@ -78,25 +81,35 @@ fn BadLine.may_send(self, request: Frame) -> Bool {
   request == previous or @heard.has(Frame { ..previous, kind: :acknowledged })
 }
 
+fn BadLine.let_requests_arrive(edit self) {
+  for request in replace(edit @held_up, []) {
+    reply = reply_from(edit @gantry, request.frame.encode())
+    @on_the_way.push(InFlight { ..request, frame: reply })
+  }
+}
+
 fn BadLine.let_replies_arrive(edit self) { @arrived.append(replace(edit @on_the_way, [])) }
 
-// Clears any jam and runs a job. Returns none if the job finishes.
-fn run(edit line: BadLine, job: Job, fates: [Fate], max_tries: Int = 2) -> Stopped? {
-  line = BadLine {
-    ..line,
-    fates,
-    job_number: line.job_number + 1,
-    sent: [],
-    heard: [],
-    sent_early: [],
-  }
+// Clears any jam, and starts the record of a new job.
+fn BadLine.start_job(edit self, fates: [Fate]) {
+  self = BadLine { ..self, fates, job_number: @job_number + 1, sent: [], heard: [], sent_early: [] }
+  @gantry.clear_jam()
+}
 
-  line.gantry.clear_jam()
+// Returns none if the job finishes.
+fn run(edit line: BadLine, job: Job, fates: [Fate], max_tries: Int = 2) -> Stopped? {
+  line.start_job(fates)
   with Gantry = edit line {
     peg_gantry.set_pegs(job, Patience { max_tries }) catch Stopped(stopped) { return stopped }
   }
 
   none
+}
+
+// It looks at the board when it's asked to, and tells the truth.
+fn rest_of(edit line: BadLine, stopped: Stopped) -> Job {
+  line.start_job([])
+  with Gantry = edit line { stopped.rest_of_job(peg => Gantry.gantry.standing.has(peg)) }
 }
 
 fn line_for(job: Job) -> BadLine {
@@ -141,9 +154,40 @@ test "a board is finished on a line that holds late replies, wherever the first 
   stopped = run(edit line, two_pegs, good + [:reply_late, :reply_late]) else panic("it gives up")
   line.let_replies_arrive()
 
-  expect run(edit line, stopped.rest_of_job(peg => line.gantry.standing.has(peg)), [:lost]) is none
+  rest = rest_of(edit line, stopped)
+  expect run(edit line, rest, [:lost]) is none
   expect line.sent_early.is_empty()
   expect_finished(line, two_pegs)
+}
+
+// The command that sets this peg has a checksum that ends in 0xA5, the byte that starts a frame.
+const one_peg = Job { pegs: [Point { x: 238, y: 100 }], peg_radius: 20 }
+
+// Runs `one_peg`, whose sixth command sets the peg.
+fn stop_at_the_peg(edit line: BadLine, trouble: [Fate]) -> Stopped {
+  run(edit line, one_peg, List.filled(5, Fate.answered) + trouble) else panic("it stops")
+}
+
+test "a peg isn't set twice if its command reaches the gantry after the job gave up" {
+  var line = line_for(one_peg)
+  stopped = stop_at_the_peg(edit line, [:lost, :lost])
+  line.held_up.push(InFlight { frame: line.sent[5], job_number: line.job_number })
+
+  rest = rest_of(edit line, stopped)
+  expect run(edit line, rest, []) is none
+  expect_finished(line, one_peg)
+}
+
+test "a peg isn't set twice if the next frame completes its command, which was cut short" {
+  var line = line_for(one_peg)
+  stopped = stop_at_the_peg(edit line, [:unplugged])
+  bytes = line.sent[5].encode()
+  expect bytes[14] == bytes[0]
+  with Gantry = edit line.gantry { _ = Gantry.write(bytes[..14]) }
+
+  rest = rest_of(edit line, stopped)
+  expect run(edit line, rest, []) is none
+  expect_finished(line, one_peg)
 }
 
 // Compares a report with the frames that the line saw, and with the board.
@@ -200,7 +244,7 @@ test "however often a job stops, each report is true and the board gets finished
     expect_true_report(stopped, job, line)
 
     line.let_replies_arrive()
-    job = stopped.rest_of_job(peg => line.gantry.standing.has(peg))
+    job = rest_of(edit line, stopped)
   }
 
   expect run(edit line, job, []) is none
@@ -216,7 +260,7 @@ test "replies that arrive during a later job never get a peg struck or set twice
   var job = copy whole_job, line = line_for(whole_job)
   for (fates, max_tries) in attempts {
     stopped = run(edit line, job, fates, max_tries) else return expect_finished(line, whole_job)
-    job = stopped.rest_of_job(peg => line.gantry.standing.has(peg))
+    job = rest_of(edit line, stopped)
   }
 
   line.let_replies_arrive()
