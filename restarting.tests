@@ -8,6 +8,7 @@ import ./peg_gantry {
 type Fate =
   | answered
   | lost
+  | held_up  // It reaches the gantry just before the next frame that does, even a later job's.
   | reply_lost
   | reply_late        // Its reply stays on the way, behind any others that are.
   | reply_one_behind  // The same, but the oldest reply that's on the way arrives.
@@ -22,8 +23,8 @@ type BadLine {
   gantry: FakeGantry,
   fates: List<Fate> = [],  // Once these run out, every frame is answered.
   job_number: Int = 0,
-  held_up: List<InFlight> = [],  // These requests reach the gantry just before the next that does.
-  on_the_way: List<InFlight> = [],
+  held_up: List<InFlight> = [],     // Requests
+  on_the_way: List<InFlight> = [],  // Replies
   arrived: List<InFlight> = [],
 
   // These are about the current job alone.
@@ -42,7 +43,11 @@ BadLine is Gantry {
     fate: Fate = if @fates.is_empty() { :answered } else { @fates.remove(0) }
     @is_unplugged = fate is :unplugged
     if @is_unplugged { return :closed }
-    if fate is :lost { return :sent }
+    if fate is :held_up {
+      @held_up.push(InFlight { frame: request, job_number: @job_number })
+    }
+
+    if fate is :lost | :held_up { return :sent }
 
     @let_requests_arrive()
     if fate is :jams | :jams_slowly { @gantry = @gantry.jamming_at(request.command) }
@@ -170,8 +175,7 @@ fn stop_at_the_peg(edit line: BadLine, trouble: [Fate]) -> Stopped {
 
 test "a peg isn't set twice if its command reaches the gantry after the job gave up" {
   var line = line_for(one_peg)
-  stopped = stop_at_the_peg(edit line, [:lost, :lost])
-  line.held_up.push(InFlight { frame: line.sent[5], job_number: line.job_number })
+  stopped = stop_at_the_peg(edit line, [:held_up, :held_up])
 
   rest = rest_of(edit line, stopped)
   expect run(edit line, rest, []) is none
@@ -243,12 +247,30 @@ test "however often a job stops, each report is true and the board gets finished
     stopped = stop else return expect_finished(line, whole_job)
     expect_true_report(stopped, job, line)
 
-    line.let_replies_arrive()
     job = rest_of(edit line, stopped)
+    line.let_requests_arrive()
+    line.let_replies_arrive()
   }
 
   expect run(edit line, job, []) is none
   expect_finished(line, whole_job)
+}
+
+type ShortTrouble = List<Fate> where it.size <= 3
+
+test "whatever happens to a peg's command, the rest of the job starts from the real board" (
+  trouble: ShortTrouble,
+  max_tries: FewTries,
+) {
+  commands = two_pegs.plan()
+  at = commands.find(:set_peg(each(two_pegs.pegs))) else panic("the plan sets each peg")
+  var line = line_for(two_pegs)
+  fates = List.filled(at, Fate.answered) + trouble
+  stopped = run(edit line, two_pegs, fates, max_tries) else return expect_finished(line, two_pegs)
+
+  rest = rest_of(edit line, stopped)
+  line.let_requests_arrive()
+  expect rest.standing == line.gantry.standing
 }
 
 // These replies outlast the settle time, so a job may take them for its own, and stop or go early.
@@ -263,6 +285,7 @@ test "replies that arrive during a later job never get a peg struck or set twice
     job = rest_of(edit line, stopped)
   }
 
+  line.let_requests_arrive()
   line.let_replies_arrive()
   expect run(edit line, job, []) is none
   expect_finished(line, whole_job)
