@@ -2,12 +2,14 @@
 
 pub module
 
+part core/stopping, core/proofs/stopping
+
 import net
 import tasks
 import ./core/frames
 import ./core/geometry
-import ./core/planning
-import ./core/stopping
+import ./core/machine { pegs_set_by }
+import ./core/planning { has_room }
 
 must only panic explicitly
 
@@ -15,8 +17,6 @@ pub type Point = geometry.Point
 pub type Radius = geometry.Radius
 pub type Job = planning.Job
 pub type Overlap = planning.Overlap
-pub type Stopped = stopping.Stopped
-pub type Cause = stopping.Cause
 
 pub type Command = frames.Command
 pub type Refusal = frames.Refusal
@@ -78,7 +78,7 @@ pub fn set_pegs(job: Job, patience: Patience = Patience {}) fails Overlap | Stop
   claim send_all.calls.size <= 1
   claim if succeeds { send_all returned _ }
   claim never uses Gantry except [send_all]
-  claim fails Overlap { .. } == not planning.has_room(job)
+  claim fails Overlap { .. } == not has_room(job)
   claim if fails Overlap { .. } { send_all never called }
 
   // A stop is about this job, and gives the cause that ended it.
@@ -103,7 +103,7 @@ pub fn set_pegs(job: Job, patience: Patience = Patience {}) fails Overlap | Stop
   }
 
   plan = job.plan()
-  send_all(plan, patience) catch halt { fail stopping.report(job, plan, halt.at, halt.cause) }
+  send_all(plan, patience) catch halt { fail report(job, plan, halt.at, halt.cause) }
 }
 
 // Command number `at` wasn't acknowledged.

@@ -1,11 +1,6 @@
 // What a caller learns when a job stops partway, and how it finishes the board.
 
-part proofs/stopping
-
-import ./frames { Command, Refusal }
-import ./geometry { Point }
-import ./machine { pegs_set_by }
-import ./planning { Job, has_room }
+part of peg_gantry
 
 pub type Cause = refused(Refusal) | no_reply | disconnected | canceled
 
@@ -23,14 +18,14 @@ pub type Stopped {
   claim is_permutation(@placed + as_list(@in_doubt) + @remaining, @job.pegs)
   claim has_room(@job)
 
-pub spec fn as_list(peg: Point?) -> [Point] {
+spec fn as_list(peg: Point?) -> [Point] {
   if peg is some(place) { [place] } else { [] }
 }
 
-pub spec fn Stopped.is_about(self, job: Job) -> Bool { @job == job }
+spec fn Stopped.is_about(self, job: Job) -> Bool { @job == job }
 
 // The report for a job whose command number `at` is the first that wasn't acknowledged.
-pub fn report(job: Job, commands: [Command], at: Size, cause: Cause) -> Stopped {
+fn report(job: Job, commands: [Command], at: Size, cause: Cause) -> Stopped {
   require at < commands.size
   proved require has_room(job) and is_permutation(pegs_set_by(commands), job.pegs)
   claim result.cause == cause and result.is_about(job)

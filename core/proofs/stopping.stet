@@ -1,6 +1,6 @@
 // Why the pegs that `report` picks out of a plan are the ones that its claims speak of.
 
-part of stopping
+part of peg_gantry
 
 proof fn picks_pegs(commands: [Command]) {
   claim commands.filter_map(peg_set_by) == pegs_set_by(commands)
