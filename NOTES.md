@@ -28,7 +28,8 @@
 - A peg that's listed twice, or that's listed and already standing, is an overlap, and isn't skipped.
 - Pegs may touch. A travel that's exactly a radius from a peg's center is lifted.
 - A job raises the head before its first travel, and again when it's done, even if it has no pegs.
-- After a stop, nothing more is sent, so the head may be left lowered.
+- After a stop, `set_pegs` sends nothing more, so the head may be left lowered. A frame that it had
+  already sent may still reach the gantry, and move it.
 - The job that finishes a board drills its empty holes again.
 - The client doesn't know the size of the bed. A peg that's out of reach stops the job when the
   gantry refuses the travel, which is before any peg is set.

@@ -22,7 +22,14 @@ fn reply(kind: Kind, sequence: u32, command: Command) -> List<u8> {
   Frame { kind, sequence, command }.encode()
 }
 
-fn frame_in(bytes: [u8]) -> Frame { Frame.decode(bytes) else panic("each write is one frame") }
+pub fn frame_in(bytes: [u8]) -> Frame { Frame.decode(bytes) else panic("it's one whole frame") }
+
+// This doesn't go through the port, where each call would count against a client's timeout.
+pub fn reply_from(edit gantry: FakeGantry, bytes: [u8]) -> Frame {
+  _ = gantry.write(bytes)
+  :received(answer) = gantry.read() else panic("the fake answers every request")
+  frame_in(answer)
+}
 
 fn sent_frames() -> List<Frame> { Gantry.write.calls.map(call => frame_in(call.args.bytes)) }
 
@@ -338,8 +345,10 @@ test "a board can be finished after a jam at any command" {
   expect gantry.standing == [middle] + stopped.placed
 
   gantry.clear_jam()
-  rest = stopped.rest_of_job(peg => gantry.standing.has(peg))
-  with Gantry = edit gantry { set_pegs(rest) }
+  with Gantry = edit gantry {
+    set_pegs(stopped.rest_of_job(peg => Gantry.standing.has(peg)))
+  }
+
   expect gantry.standing.sorted() == (longer_job.pegs + [middle]).sorted()
   expect gantry.struck.is_empty() and gantry.forced.is_empty()
 }
@@ -365,7 +374,41 @@ test "a peg that was set without a word is in doubt, and isn't set again" {
 
   expect stopped.cause == :no_reply and stopped.placed.is_empty() and stopped.in_doubt == left
   expect gantry.standing == [left]
-  expect stopped.rest_of_job(_ => true) == Job { pegs: [], peg_radius: radius, standing: [left] }
+
+  rest = with Gantry = edit gantry { stopped.rest_of_job(_ => true) }
+  expect rest == Job { pegs: [], peg_radius: radius, standing: [left] }
+}
+
+fn stopped_at(command: Command, cause: Cause) -> Stopped {
+  commands = small_job.plan()
+  report(small_job, commands, commands.find(command) else panic("it's in the plan"), cause)
+}
+
+test "the rest of a job asks about a peg only once the gantry has replied, even with a refusal" {
+  var gantry = FakeGantry.new(radius).corrupting_frames(period: 2)
+  if each(false, true) { gantry = gantry.jamming_at(:begin) }
+
+  stopped = stopped_at(:set_peg(right), each(:no_reply, :disconnected, :canceled))
+  with Gantry = edit gantry {
+    rest = stopped.rest_of_job(_ => Gantry.is_jammed or Gantry.carried_out == [:begin])
+    expect rest.standing == [middle, right]
+  }
+}
+
+test "if the gantry stays silent, the rest of a job asks nothing and gives the same report"
+    with Gantry = FakeGantry.new(radius).dropping_acknowledgments(period: 1) {
+  stopped = stopped_at(:set_peg(right), :canceled)
+  patience = Patience { max_tries: 3 }
+  expected = stopped_at(:set_peg(right), :no_reply)
+  expect stopped.rest_of_job(_ => panic("it asked"), patience) fails expected
+  expect sent_frames().map(frame => frame.command) == [:begin, :begin, :begin]
+}
+
+test "the rest of a job sends nothing after a refusal, or if no peg is in doubt" {
+  stopped =
+    each(stopped_at(:set_peg(right), :refused(:jammed)), stopped_at(:drill(right), :no_reply))
+  expect stopped.rest_of_job(_ => false).pegs.sorted() == [left, right]
+  expect Gantry.write never called
 }
 
 test "whatever is lost or late, no peg is struck or set twice, and the report is true" {

@@ -1,7 +1,8 @@
 // Jobs that stop, and the jobs that follow them on the same line.
 
 import ./peg_gantry {
-  Cause, Cell, FakeGantry, Frame, Gantry, Job, Patience, Point, Stopped, crowded_job,
+  Cause, Cell, FakeGantry, Frame, Gantry, Job, Patience, Point, Stopped, crowded_job, frame_in,
+  reply_from,
 }
 
 // What happens to one frame that the client writes.
@@ -71,16 +72,6 @@ BadLine is Gantry {
   }
 }
 
-fn frame_in(bytes: [u8]) -> Frame { Frame.decode(bytes) else panic("it's one whole frame") }
-
-fn reply_from(edit gantry: FakeGantry, request: [u8]) -> Frame {
-  with Gantry = edit gantry {
-    _ = Gantry.write(request)
-    :received(reply) = Gantry.read() else panic("the fake answers every request")
-    frame_in(reply)
-  }
-}
-
 fn BadLine.may_send(self, request: Frame) -> Bool {
   previous = @sent.last() else return true
   request == previous or @heard.has(Frame { ..previous, kind: :acknowledged })
@@ -111,10 +102,21 @@ fn run(edit line: BadLine, job: Job, fates: [Fate], max_tries: Int = 2) -> Stopp
   none
 }
 
-// It looks at the board when it's asked to, and tells the truth.
-fn rest_of(edit line: BadLine, stopped: Stopped) -> Job {
-  line.start_job([])
-  with Gantry = edit line { stopped.rest_of_job(peg => Gantry.gantry.standing.has(peg)) }
+// It looks at the board when it's asked to, and tries again until the gantry has caught up.
+fn rest_of(edit line: BadLine, stopped: Stopped, fates: [Fate] = []) -> Job {
+  line.start_job(fates)
+  patience = Patience { max_tries: 1 }
+  with Gantry = edit line {
+    for _ in 0..=fates.size + 1 {
+      rest = stopped.rest_of_job(peg => Gantry.gantry.standing.has(peg), patience) catch _ {
+        continue
+      }
+
+      return rest
+    }
+  }
+
+  panic("the line is good once its fates have run out")
 }
 
 fn line_for(job: Job) -> BadLine {
@@ -261,6 +263,7 @@ type ShortTrouble = List<Fate> where it.size <= 3
 test "whatever happens to a peg's command, the rest of the job starts from the real board" (
   trouble: ShortTrouble,
   max_tries: FewTries,
+  later_trouble: List<Fate>,
 ) {
   commands = two_pegs.plan()
   at = commands.find(:set_peg(each(two_pegs.pegs))) else panic("the plan sets each peg")
@@ -268,7 +271,7 @@ test "whatever happens to a peg's command, the rest of the job starts from the r
   fates = List.filled(at, Fate.answered) + trouble
   stopped = run(edit line, two_pegs, fates, max_tries) else return expect_finished(line, two_pegs)
 
-  rest = rest_of(edit line, stopped)
+  rest = rest_of(edit line, stopped, later_trouble)
   line.let_requests_arrive()
   expect rest.standing == line.gantry.standing
 }
@@ -282,7 +285,7 @@ test "replies that arrive during a later job never get a peg struck or set twice
   var job = copy whole_job, line = line_for(whole_job)
   for (fates, max_tries) in attempts {
     stopped = run(edit line, job, fates, max_tries) else return expect_finished(line, whole_job)
-    job = rest_of(edit line, stopped)
+    job = rest_of(edit line, stopped, line.fates)
   }
 
   line.let_requests_arrive()

@@ -52,8 +52,21 @@ fn peg_set_by(command: Command) -> Point? {
 }
 
 // Returns the job that finishes the board. If a peg is in doubt, it asks `is_standing` about that.
-pub fn Stopped.rest_of_job<E>(self, is_standing: fn(Point) -> Bool fails E) -> Job fails E {
+// A command that got no reply may still be on its way, so it first waits for the gantry to catch
+// up. If that fails, it asks nothing, and gives the same report with the new cause.
+pub fn Stopped.rest_of_job<E>(
+  self,
+  is_standing: fn(Point) -> Bool fails E,
+  patience: Patience = Patience {},
+) -> Job fails Stopped | E uses Gantry, tasks {
   spec is_there = @in_doubt is some(peg) and is_standing(peg)
+
+  // It asks only once the gantry has replied to that peg's command, or to one that came after it.
+  claim before ask(_, _) { @cause is :refused(_) or catch_up returned _ }
+
+  // It sends nothing else, and nothing at all unless a peg's command went unanswered.
+  claim before catch_up(_) { @in_doubt is not none and @cause is not :refused(_) }
+  claim never uses Gantry except [catch_up, is_standing]
 
   // No peg is lost or repeated, whatever the answer about the one in doubt.
   claim if succeeds {
@@ -72,10 +85,29 @@ pub fn Stopped.rest_of_job<E>(self, is_standing: fn(Point) -> Bool fails E) -> J
 
   var rest = Job { ..@job, pegs: @remaining, standing: @job.standing + @placed }
   if @in_doubt is some(peg) {
-    if is_standing(peg) { rest.standing.push(peg) } else { rest.pegs.push(peg) }
+    if @cause is not :refused(_) {
+      catch_up(patience) catch cause { fail Stopped { ..self, cause } }
+    }
+
+    if ask(is_standing, peg) { rest.standing.push(peg) } else { rest.pegs.push(peg) }
   }
 
   rest
+}
+
+// A claim can't speak of a parameter's calls, so this gives them a name.
+fn ask<E>(is_standing: fn(Point) -> Bool fails E, peg: Point) -> Bool fails E { is_standing(peg) }
+
+// Returns once the gantry has dealt with all that was sent before. It takes its frames in order, so
+// any reply to a new one shows that, and `:begin` is one that moves nothing.
+fn catch_up(patience: Patience) fails Cause {
+  claim before send_all(commands, _) { commands == [:begin] }
+  claim succeeds == (deliver returned _ or deliver failed :refused(_))
+  claim never uses Gantry except [send_all]
+
+  send_all([:begin], patience) catch halt {
+    if halt.cause is not :refused(_) { fail halt.cause }
+  }
 }
 
 pub Stopped is Shown {
