@@ -124,6 +124,12 @@ test "the fake reports a head that's dragged or lowered onto a peg" {
   expect Gantry.struck == [middle]
 }
 
+test "the fake reports a peg that it has just set, and then drills or sets another on" {
+  blow = each(Command.drill(left), Command.set_peg(left))
+  send_all([:begin, :travel(left), :drill(left), :set_peg(left), blow], Patience {})
+  expect Gantry.struck == [left]
+}
+
 test "the fake reports a peg that's set where it drilled no hole" {
   send_all(
     [:begin, :travel(left), :drill(left), :travel(at(0, 0)), :set_peg(at(0, 0))],
