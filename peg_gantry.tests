@@ -188,6 +188,40 @@ pub fn crowded_job(cells: [(Cell, Cell, Bool)]) -> Job {
   job
 }
 
+type Move = raise | lower | travel(Cell) | drill | set_peg
+
+// The places are on one line, so a peg is hit if it's within the radius of the span that's covered.
+test "the fake reports just the pegs that its lowered head has hit, whatever it's told" (
+  moves: List<Move>,
+) {
+  var commands: List<Command> = [:begin], head = at(0, 0), is_raised = false
+  var standing: List<Point> = [at(60, 0)], hit = Set<Point>()
+  for move in moves {
+    if is_raised and move is :drill | :set_peg { continue }  // It would refuse these.
+
+    from = head
+    if move is :travel(cell) { head = at(cell * 10, 0) }
+    if move is :raise | :lower { is_raised = move is :raise }
+    if not is_raised {
+      (low, high) = (Int(min(from.x, head.x)), Int(max(from.x, head.x)))
+      hit.extend(standing.filter(peg => low - radius <= peg.x <= high + radius))
+    }
+
+    if move is :set_peg { standing.push(head) }
+    commands.push(match move {
+      :raise => :raise
+      :lower => :lower
+      :travel(_) => :travel(head)
+      :drill => :drill(head)
+      :set_peg => :set_peg(head)
+    })
+  }
+
+  var gantry = FakeGantry.new(radius, [at(60, 0)])
+  with Gantry = edit gantry { send_all(commands, Patience {}) }
+  expect Set.of(gantry.struck) == hit
+}
+
 test "each peg is set once and none is struck, whatever the line loses" (
   cells: List<(Cell, Cell, Bool)>,
   corrupt: FaultPeriod?,
