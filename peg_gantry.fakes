@@ -10,7 +10,7 @@ import ./core/responder { Responder }
 pub type FakeGantry {
   pub readonly standing: List<Point>,  // A peg that was set twice is here twice.
   pub readonly holes: List<Point> = [],
-  // The pegs that the lowered head came within the radius of.
+  // The pegs that the lowered head moved or worked within the radius of, once each.
   pub readonly struck: List<Point> = [],
   pub readonly forced: List<Point> = [],  // The pegs that it set where it had drilled no hole.
   pub readonly carried_out: List<Command> = [],
@@ -132,8 +132,12 @@ fn FakeGantry.carry_out(edit self, command: Command) {
       if not @is_raised { @sweep_to(to) }
       @head = to
     }
-    :drill(place) => @holes.push(place)
+    :drill(place) => {
+      @sweep_to(place)
+      @holes.push(place)
+    }
     :set_peg(place) => {
+      @sweep_to(place)
       if not @holes.has(place) { @forced.push(place) }
       @standing.push(place)
     }
@@ -141,5 +145,7 @@ fn FakeGantry.carry_out(edit self, command: Command) {
 }
 
 fn FakeGantry.sweep_to(edit self, to: Point) {
-  @struck.append(@standing.filter(peg => geometry.passes_within(@head, to, peg, @peg_radius)))
+  for peg in @standing {
+    if geometry.passes_within(@head, to, peg, @peg_radius) { @struck.push_unique(peg) }
+  }
 }

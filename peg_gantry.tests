@@ -219,7 +219,7 @@ test "the fake reports just the pegs that its lowered head has hit, whatever it'
 
   var gantry = FakeGantry.new(radius, [at(60, 0)])
   with Gantry = edit gantry { send_all(commands, Patience {}) }
-  expect Set.of(gantry.struck) == hit
+  expect gantry.struck.sorted() == hit.keys().sorted()
 }
 
 test "each peg is set once and none is struck, whatever the line loses" (
