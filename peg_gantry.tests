@@ -173,6 +173,15 @@ test "the fake answers a repeated begin afresh, and any other resend as it did b
   expect gantry.carried_out == [:begin]
 }
 
+test "the fake corrupts frames and not writes" {
+  (period, piece_size, undamaged) = each((5, 1, 8), (1, 150, 0))
+  with Gantry = FakeGantry.new(radius).corrupting_frames(period) {
+    stream = List.filled(10, request(0, :begin)).flat_map(frame => frame)
+    for piece in stream.chunks(piece_size) { _ = Gantry.write(piece) }
+    expect Gantry.carried_out.size == undamaged
+  }
+}
+
 pub type Cell = u16 where it < 8
 type FaultPeriod = Int where 2 <= it <= 6
 
