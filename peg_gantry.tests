@@ -185,6 +185,25 @@ test "the fake corrupts frames and not writes" {
 pub type Cell = u16 where it < 8
 type FaultPeriod = Int where 2 <= it <= 6
 
+type PieceSize = Int where 1 <= it <= 60
+
+test "the fake does the same with a stream of requests, however that's cut into writes" (
+  commands: List<Command>,
+  piece_size: PieceSize,
+  corrupt: FaultPeriod,
+  drop: FaultPeriod,
+) {
+  var stream = request(0, :begin)
+  for number, command in commands { stream.append(request(u32(number + 1), command)) }
+
+  var whole = FakeGantry.new(radius).corrupting_frames(corrupt).dropping_acknowledgments(drop)
+  var cut = copy whole
+  for frame in stream.chunks(frames.frame_size) { _ = whole.write(frame) }
+  for piece in stream.chunks(piece_size) { _ = cut.write(piece) }
+  expect cut.carried_out == whole.carried_out
+  expect cut.read() == whole.read()
+}
+
 // Pegs on a grid that's so tight that many travels graze one, and some of them standing already.
 pub fn crowded_job(cells: [(Cell, Cell, Bool)]) -> Job {
   var job = Job { pegs: [], peg_radius: radius }
