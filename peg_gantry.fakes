@@ -69,13 +69,14 @@ pub fn FakeGantry.clear_jam(edit self) {
 
 pub FakeGantry is Gantry {
   fn write(edit self, bytes: [u8]) -> Gantry.write {
-    @reader.push(through_noise(bytes, edit @corrupt_requests))
-    while @reader.next() is some(frame) {
+    @reader.push(bytes)
+    while @reader.next() is some(sent) {
+      frame = Frame.decode(through_noise(sent, edit @corrupt_requests)) else continue
       if frame.kind is not :request { continue }
 
       reply = @reply_to(frame)
       if reply.kind is :acknowledged and @dropped_acknowledgments.hits_next() { continue }
-      @unread.append(through_noise(reply.encode(), edit @corrupt_replies))
+      @unread.append(through_noise(reply, edit @corrupt_replies))
     }
 
     :sent
@@ -88,10 +89,10 @@ pub FakeGantry is Gantry {
 }
 
 // Each hit flips another bit, so that a long job has damage in every field.
-fn through_noise(bytes: [u8], edit fault: Fault) -> List<u8> {
-  var arriving = copy bytes
-  if not bytes.is_empty() and fault.hits_next() {
-    bit = fault.chances * 37 % (bytes.size * 8)
+fn through_noise(frame: Frame, edit fault: Fault) -> List<u8> {
+  var arriving = frame.encode()
+  if fault.hits_next() {
+    bit = fault.chances * 37 % (arriving.size * 8)
     arriving[bit / 8] ^= u8(1 << (bit % 8))
   }
 
