@@ -75,6 +75,7 @@ pub data Patience {
 pub fn set_pegs(job: Job, patience: Patience = Patience {}) fails Overlap | Stopped
     uses Gantry, tasks {
   claim before send_all(commands, _) { job.plan() returns planned and commands == planned }
+  claim before send_all(_, given) { given == patience }
   claim send_all.calls.size <= 1
   claim if succeeds { send_all returned _ }
   claim never uses Gantry except [send_all]
@@ -115,6 +116,7 @@ fn send_all(commands: [Command], patience: Patience) fails Halt {
     sequence == deliver.calls.size and commands.get(sequence) == command and deliver never failed
   }
 
+  claim before deliver(_, _, _, given) { given == patience }
   claim succeeds == deliver never failed
   claim if succeeds { deliver.calls.size == commands.size }
   claim if fails Halt { at, .. } { at < commands.size and deliver.calls.size == at + 1 }
@@ -172,13 +174,19 @@ fn deliver(sequence: u32, command: Command, edit reader: FrameReader, patience: 
   // It gives up on a silent gantry only after the last try.
   claim if fails Cause.no_reply { Gantry.write.calls.size == patience.max_tries }
 
+  // It blames the line only if that closed or broke.
+  claim if fails Cause.disconnected {
+    Gantry.write returned :closed | :malformed or Gantry.read returned :closed | :malformed
+  }
+
   // Once the gantry has replied, nothing more is sent.
   claim before Gantry.write(_) {
     every kind: Kind { kind is :request or not has_heard(kind, sequence, command) }
   }
 
-  // The replies are looked for only in what came from the gantry.
+  // The replies are looked for in all that came from the gantry, and in nothing else.
   claim before FrameReader.push(_, bytes) { last Gantry.read returned :received(bytes) }
+  claim after Gantry.read returned :received(bytes) { FrameReader.push(bytes: bytes) called }
 
   request = Frame { kind: :request, sequence, command }
   for _ in 0..patience.max_tries {
