@@ -6,12 +6,22 @@
   start right on one. We take the rule with no exception, so the head rises after every peg. To
   leave some travels low, a job drills all of its holes first, and then sets the pegs on the way
   back. If the real head can slide off a peg, one pass would do, with half the travel.
-- **Should a frame say which job it belongs to?** Every job numbers its commands from 0, so a late
-  reply to a stopped job can look just like one to the next job's `B` or `R`. A job discards what's
-  on the line before it starts, but a reply that comes after `settle_time` of quiet can make
-  it send a command early, against rule 5, or stop it with the old job's refusal. Only a change to
-  the protocol would rule that out, such as a random number in `B`'s unused place. We've left the
-  protocol as it is, since a gantry may already speak it.
+- **Should a frame say which job it belongs to?** Until it does, rule 5 can break, and in the worst
+  case so can rules 4 and 6. Every job numbers its commands from 0, so a late reply to a stopped job
+  looks just like one to the next. A job discards what's on the line before it starts, but that
+  doesn't help while the line is stalled. After one such stop, the next job may send `R` early, or
+  stop on the old job's refusal. After six in a row, each hearing only the one before it,
+  `rest_of_job` can ask too soon, and a peg is set twice. Each cure changes what a gantry is sent,
+  so we've made neither:
+  - Put a random number in `B`'s unused place, for the reply to repeat. This is the one that we'd
+    choose, but a gantry that already speaks the protocol would have to change.
+  - Start each job with a request that has a random number, and wait for it to be refused as out of
+    sequence. No gantry has to change, but every job would go on after a refusal, against SPEC.md.
+- **May a hole be drilled twice?** The job that finishes a board drills its empty holes again, after
+  every stop. If that loosens a peg, a `Job` needs a list of the holes that are there already.
+- **Should the fake report pegs that overlap?** It reports a peg as struck when the head comes within
+  one radius. If a job's `standing` leaves out a peg that's between one and two radii from a new one,
+  the fake sets the new one and reports nothing.
 - **Is the head a point?** The clearance is the peg's radius, as SPEC.md says, measured from the
   peg's center to the head's. If the head has a width that matters, the caller has to add it to
   `peg_radius`, which also keeps the pegs further apart.
@@ -30,6 +40,7 @@
 - A job raises the head before its first travel, and again when it's done, even if it has no pegs.
 - After a stop, `set_pegs` sends nothing more, so the head may be left lowered. A frame that it had
   already sent may still reach the gantry, and move it.
-- The job that finishes a board drills its empty holes again.
+- A `settle_time` of 0 discards nothing. A `reply_timeout` of 0 sends nothing, and stops the job with
+  `no_reply`.
 - The client doesn't know the size of the bed. A peg that's out of reach stops the job when the
   gantry refuses the travel, which is before any peg is set.

@@ -277,6 +277,7 @@ test "whatever happens to a peg's command, the rest of the job starts from the r
 }
 
 // These replies outlast the settle time, so a job may take them for its own, and stop or go early.
+// This line never lets a reply through while it holds up a request. NOTES.md has a case that does.
 test "replies that arrive during a later job never get a peg struck or set twice" (
   cells: List<(Cell, Cell, Bool)>,
   attempts: List<(List<Fate>, FewTries)>,
