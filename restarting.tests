@@ -10,6 +10,7 @@ type Fate =
   | answered
   | lost
   | held_up  // It reaches the gantry just before the next frame that does, even a later job's.
+  | held_up_one_behind  // The same, but the oldest reply that's on the way arrives.
   | reply_lost
   | reply_late        // Its reply stays on the way, behind any others that are.
   | reply_one_behind  // The same, but the oldest reply that's on the way arrives.
@@ -44,11 +45,12 @@ BadLine is Gantry {
     fate: Fate = if @fates.is_empty() { :answered } else { @fates.remove(0) }
     @is_unplugged = fate is :unplugged
     if @is_unplugged { return :closed }
-    if fate is :held_up {
+    if fate is :held_up | :held_up_one_behind {
       @held_up.push(InFlight { frame: request, job_number: @job_number })
     }
 
-    if fate is :lost | :held_up { return :sent }
+    if fate is :held_up_one_behind { @let_one_reply_arrive() }
+    if fate is :lost | :held_up | :held_up_one_behind { return :sent }
 
     @let_requests_arrive()
     if fate is :jams | :jams_slowly { @gantry = @gantry.jamming_at(request.command) }
@@ -57,7 +59,7 @@ BadLine is Gantry {
     if fate is :reply_lost { return :sent }
 
     @on_the_way.push(InFlight { frame: reply, job_number: @job_number })
-    if fate is :reply_one_behind { @arrived.push(@on_the_way.remove(0)) }
+    if fate is :reply_one_behind { @let_one_reply_arrive() }
     if fate is :answered | :jams { @let_replies_arrive() }
     :sent
   }
@@ -85,6 +87,10 @@ fn BadLine.let_requests_arrive(edit self) {
 }
 
 fn BadLine.let_replies_arrive(edit self) { @arrived.append(replace(edit @on_the_way, [])) }
+
+fn BadLine.let_one_reply_arrive(edit self) {
+  if not @on_the_way.is_empty() { @arrived.push(@on_the_way.remove(0)) }
+}
 
 // Clears any jam, and starts the record of a new job.
 fn BadLine.start_job(edit self, fates: [Fate]) {
@@ -155,6 +161,28 @@ test "the first job's late acknowledgments don't count for the second" {
   expect line.sent.map(frame => frame.command) == [:begin, :begin]
 }
 
+const far_apart = Job { pegs: [Point { x: 100, y: 100 }, Point { x: 900, y: 100 }], peg_radius: 15 }
+
+test "the first job's refusal doesn't stop the second, even if it arrives after that has begun" {
+  var line = line_for(far_apart)
+  expect run(edit line, far_apart, [:jams_slowly], max_tries: 1)?.cause == :no_reply
+  expect line.on_the_way.map(reply => reply.frame.kind) == [:refused(:jammed)]
+
+  expect run(edit line, far_apart, []) is none
+  expect_finished(line, far_apart)
+}
+
+test "the first job's acknowledgments don't hurry the second, even once that has begun" {
+  var line = line_for(far_apart)
+  expect run(edit line, far_apart, slow_start)?.cause == :no_reply
+  expect line.on_the_way.map(reply => reply.frame.command) == [:begin, :raise, :raise]
+
+  fates = List.filled(3, Fate.held_up_one_behind)
+  expect run(edit line, far_apart, fates, max_tries: 4) is none
+  expect line.sent_early.is_empty()
+  expect_finished(line, far_apart)
+}
+
 test "a board is finished on a line that holds late replies, wherever the first job stopped" {
   good = List.filled(each(0..two_pegs.plan().size), Fate.answered)
   var line = line_for(two_pegs)
@@ -193,6 +221,22 @@ test "a peg isn't set twice if the next frame completes its command, which was c
 
   rest = rest_of(edit line, stopped)
   expect run(edit line, rest, []) is none
+  expect_finished(line, one_peg)
+}
+
+// A job that took these replies for its own would get one command further than the job before it.
+test "a peg isn't set twice after six jobs that each hear only the one before" {
+  var line = line_for(one_peg), job = copy one_peg
+  for heard in 0..6 {
+    last: Fate = if heard < 5 { :reply_late } else { :held_up }
+    fates = List.filled(heard, Fate.reply_one_behind) + [last]
+    stopped = run(edit line, job, fates, max_tries: 1) else panic("it gives up")
+    job = rest_of(edit line, stopped, [:held_up_one_behind])
+  }
+
+  line.let_requests_arrive()
+  line.let_replies_arrive()
+  expect run(edit line, job, []) is none
   expect_finished(line, one_peg)
 }
 
@@ -277,7 +321,6 @@ test "whatever happens to a peg's command, the rest of the job starts from the r
 }
 
 // These replies outlast the settle time, so a job may take them for its own, and stop or go early.
-// This line never lets a reply through while it holds up a request. NOTES.md has a case that does.
 test "replies that arrive during a later job never get a peg struck or set twice" (
   cells: List<(Cell, Cell, Bool)>,
   attempts: List<(List<Fate>, FewTries)>,
