@@ -1,8 +1,8 @@
 // Jobs that stop, and the jobs that follow them on the same line.
 
 import ./peg_gantry {
-  Cause, Cell, FakeGantry, Frame, Gantry, Job, Patience, Point, Stopped, crowded_job, frame_in,
-  reply_from,
+  Cause, Cell, FakeGantry, Frame, Gantry, Job, Kind, Patience, Point, Stopped, crowded_job,
+  frame_in, reply_from,
 }
 
 // What happens to one frame that the client writes.
@@ -275,7 +275,12 @@ type Percent = Int where 0 <= it <= 100
 type FewTries = Int where 1 <= it <= 3
 
 // A job whose trouble starts when it has `percent_left` of its commands to go.
-data Attempt { percent_left: Percent, trouble: List<Fate>, max_tries: FewTries }
+data Attempt {
+  percent_left: Percent,
+  trouble: List<Fate>,
+  max_tries: FewTries,
+  does_line_clear: Bool,  // All that's on the way arrives before the next job starts.
+}
 
 fn Attempt.fates_for(self, job: Job) -> List<Fate> {
   List.filled(job.plan().size * (100 - @percent_left) / 100, Fate.answered) + @trouble
@@ -294,8 +299,10 @@ test "however often a job stops, each report is true and the board gets finished
     expect_true_report(stopped, job, line)
 
     job = rest_of(edit line, stopped)
-    line.let_requests_arrive()
-    line.let_replies_arrive()
+    if attempt.does_line_clear {
+      line.let_requests_arrive()
+      line.let_replies_arrive()
+    }
   }
 
   expect run(edit line, job, []) is none
@@ -320,20 +327,48 @@ test "whatever happens to a peg's command, the rest of the job starts from the r
   expect rest.standing == line.gantry.standing
 }
 
-// These replies outlast the settle time, so a job may take them for its own, and stop or go early.
-test "replies that arrive during a later job never get a peg struck or set twice" (
+test "replies that arrive during a later job never hurry it, stop it or falsify its report" (
   cells: List<(Cell, Cell, Bool)>,
   attempts: List<(List<Fate>, FewTries)>,
 ) {
   whole_job = crowded_job(cells)
   var job = copy whole_job, line = line_for(whole_job)
   for (fates, max_tries) in attempts {
-    stopped = run(edit line, job, fates, max_tries) else return expect_finished(line, whole_job)
+    stop = run(edit line, job, fates, max_tries)
+    expect line.sent_early.is_empty()
+    stopped = stop else return expect_finished(line, whole_job)
+    expect_true_report(stopped, job, line)
+
     job = rest_of(edit line, stopped, line.fates)
   }
 
-  line.let_requests_arrive()
-  line.let_replies_arrive()
   expect run(edit line, job, []) is none
   expect_finished(line, whole_job)
+}
+
+type Sequence = u32 where it < 6
+
+// An earlier job's replies to the same commands, which arrive once this job has sent something.
+fn line_with_old_replies(replies: [(Kind, Sequence)]) -> BadLine {
+  commands = one_peg.plan()
+  on_the_way = replies.map(((kind, sequence)) => {
+    InFlight { frame: Frame { kind, sequence, command: commands[sequence] }, job_number: 0 }
+  })
+
+  BadLine { ..line_for(one_peg), on_the_way }
+}
+
+test "a job does just what it would on a clear line, whatever old replies come before its own" (
+  replies: List<(Kind, Sequence)>,
+  fates: List<Fate>,
+  max_tries: FewTries,
+) {
+  // These would let an old reply through in place of the job's own, and so hold that up.
+  same_fates = fates.filter(fate => fate is not :reply_one_behind | :held_up_one_behind)
+  var clear = line_for(one_peg), line = line_with_old_replies(replies)
+  expect run(edit line, one_peg, same_fates, max_tries)
+    == run(edit clear, one_peg, same_fates, max_tries)
+
+  expect line.sent.map(frame => frame.command) == clear.sent.map(frame => frame.command)
+  expect line.sent_early.is_empty()
 }
