@@ -173,6 +173,16 @@ test "the fake answers a repeated begin afresh, and any other resend as it did b
   expect gantry.carried_out == [:begin]
 }
 
+test "the fake repeats a job's id when it acknowledges or refuses its begin" (job_id: u32) {
+  is_jamming = each(false, true)
+  var gantry = FakeGantry.new(radius)
+  if is_jamming { gantry = gantry.jamming_at(:begin) }
+
+  begin = Frame { kind: :request, sequence: 0, command: :begin, job_id }
+  kind: Kind = if is_jamming { :refused(:jammed) } else { :acknowledged }
+  expect reply_from(edit gantry, begin.encode()) == Frame { ..begin, kind }
+}
+
 test "the fake corrupts frames and not writes" {
   (period, piece_size, undamaged) = each((5, 1, 8), (1, 150, 0))
   with Gantry = FakeGantry.new(radius).corrupting_frames(period) {

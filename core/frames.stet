@@ -15,10 +15,15 @@ pub type Command =
 
 pub type Refusal = jammed | out_of_reach | out_of_position | out_of_sequence
 
-// The client sends requests. The gantry's reply repeats the request's number and command.
+// The client sends requests. The gantry's reply repeats the rest of the request's frame.
 pub type Kind = request | acknowledged | refused(Refusal)
 
-pub data Frame { kind: Kind, sequence: u32, command: Command }
+pub data Frame {
+  kind: Kind,
+  sequence: u32,
+  command: Command,
+  job_id: u32 = 0,  // Tells one job's `:begin` from another's. No other command has room for it.
+} where command is :begin or job_id == 0
 
 pub const frame_size = 15
 
@@ -32,8 +37,13 @@ pub fn Frame.encode(self) -> List<u8> {
   var bytes: List<u8> = [start_byte, kind_code(@kind)]
   bytes.put_be32(@sequence)
   bytes.push(opcode)
-  bytes.put_be16(place.x)
-  bytes.put_be16(place.y)
+  if @command is :begin {
+    bytes.put_be32(@job_id)
+  } else {
+    bytes.put_be16(place.x)
+    bytes.put_be16(place.y)
+  }
+
   bytes.put_be32(crc.crc32(0, bytes))
   bytes
 }
@@ -49,10 +59,12 @@ pub fn Frame.decode(bytes: [u8]) -> Frame? {
   if bytes.be32(checksum_at) != crc.crc32(0, bytes[..checksum_at]) { return none }
 
   place = Point { x: try bytes.be16(7), y: try bytes.be16(9) }
+  command = try command_of(bytes[6], place)
   Frame {
     kind: try kind_of(bytes[1]),
     sequence: try bytes.be32(2),
-    command: try command_of(bytes[6], place),
+    command,
+    job_id: if command is :begin { try bytes.be32(7) } else { 0 },
   }
 }
 
@@ -77,7 +89,7 @@ table kind_of(code: u8) -> Kind? {
   else => none
 }
 
-// A command that has no place sends zeros there, and they aren't read.
+// `:raise` and `:lower` send zeros for a place, and those aren't read.
 const no_place = Point { x: 0, y: 0 }
 
 fn command_fields(command: Command) -> (u8, Point) {

@@ -18,6 +18,10 @@ const sample = Frame {
 test "frames have the documented layout" {
   (frame, hex) = each(
     (Frame { kind: :request, sequence: 0, command: :begin }, "a500000000004200000000c99eaccf"),
+    (
+      Frame { kind: :acknowledged, sequence: 0, command: :begin, job_id: 0x1234_5678 },
+      "a5010000000042123456784d111675",
+    ),
     (sample, "a500000001025403e8ffffc6e3585b"),
     (
       Frame { kind: :acknowledged, sequence: 7, command: :set_peg(Point { x: 1, y: 2 }) },
@@ -40,6 +44,11 @@ test "frames have the documented layout" {
 test "an unknown kind or command isn't a frame, even with a good checksum" {
   expect Frame.decode(bytes_of("a502000000004200000000cd6b7cf2")) is none
   expect Frame.decode(bytes_of("a500000000005a00000000990e708c")) is none
+}
+
+test "the bytes that hold a job's id aren't read from a raise" {
+  expect Frame.decode(bytes_of("a501000000015212345678e6ad5252"))
+    == Frame { kind: :acknowledged, sequence: 1, command: :raise }
 }
 
 test "a change to any one byte is caught" (frame: Frame, flips: u8) {
