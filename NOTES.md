@@ -6,17 +6,6 @@
   start right on one. We take the rule with no exception, so the head rises after every peg. To
   leave some travels low, a job drills all of its holes first, and then sets the pegs on the way
   back. If the real head can slide off a peg, one pass would do, with half the travel.
-- **Should a frame say which job it belongs to?** Until it does, rule 5 can break, and in the worst
-  case so can rules 4 and 6. Every job numbers its commands from 0, so a late reply to a stopped job
-  looks just like one to the next. A job discards what's on the line before it starts, but that
-  doesn't help while the line is stalled. After one such stop, the next job may send `R` early, or
-  stop on the old job's refusal. After six in a row, each hearing only the one before it,
-  `rest_of_job` can ask too soon, and a peg is set twice. Each cure changes what a gantry is sent,
-  so we've made neither:
-  - Put a random number in `B`'s unused place, for the reply to repeat. This is the one that we'd
-    choose, but a gantry that already speaks the protocol would have to change.
-  - Start each job with a request that has a random number, and wait for it to be refused as out of
-    sequence. No gantry has to change, but every job would go on after a refusal, against SPEC.md.
 - **May a hole be drilled twice?** The job that finishes a board drills its empty holes again, after
   every stop. If that loosens a peg, a `Job` needs a list of the holes that are there already.
 - **Should the fake report pegs that overlap?** It reports a peg as struck when the head comes within
@@ -33,6 +22,8 @@
 4. Each peg is set exactly once, even after resends.
 5. No command is sent before the previous one is acknowledged.
 6. A refusal stops the job, and the caller is told truly which pegs were set.
+7. On a line that keeps its order, a reply to an earlier job, however late, never makes a job send a
+   command, stop, or misreport a peg. The only exception is two jobs that draw the same id.
 
 ## Other rules
 - A peg that's listed twice, or that's listed and already standing, is an overlap, and isn't skipped.

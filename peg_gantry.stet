@@ -4,6 +4,7 @@ pub module
 
 part core/stopping, core/proofs/stopping
 
+import clock { random_id }
 import net
 import tasks
 import ./core/frames
@@ -73,7 +74,7 @@ pub data Patience {
 
 // Drills the job's holes and sets its pegs. Nothing is sent if it fails with an Overlap.
 pub fn set_pegs(job: Job, patience: Patience = Patience {}) fails Overlap | Stopped
-    uses Gantry, tasks {
+    uses Gantry, Random, tasks {
   claim before send_all(commands, _) { job.plan() returns planned and commands == planned }
   claim before send_all(_, given) { given == patience }
   claim send_all.calls.size <= 1
@@ -112,11 +113,17 @@ data Halt { at: Size, cause: Cause }
 
 fn send_all(commands: [Command], patience: Patience) fails Halt {
   // The commands go out in order, each only after all the earlier ones were acknowledged.
-  claim before deliver(sequence, command, _, _) {
+  claim before deliver(sequence, command, _, _, _) {
     sequence == deliver.calls.size and commands.get(sequence) == command and deliver never failed
   }
 
-  claim before deliver(_, _, _, given) { given == patience }
+  // A `:begin` has an id that was drawn just now, so no earlier job's reply can pass for its own.
+  // Replies keep their order, so once it has that, the earlier jobs' are all behind it.
+  claim before deliver(_, command, job_id, _, _) {
+    command is not :begin or any new_job_id() returned drawn { job_id == drawn }
+  }
+
+  claim before deliver(_, _, _, _, given) { given == patience }
   claim succeeds == deliver never failed
   claim if succeeds { deliver.calls.size == commands.size }
   claim if fails Halt { at, .. } { at < commands.size and deliver.calls.size == at + 1 }
@@ -128,7 +135,7 @@ fn send_all(commands: [Command], patience: Patience) fails Halt {
     }
   }
 
-  claim before deliver(_, _, _, _) { discard_old_replies returned _ }
+  claim before deliver(_, _, _, _, _) { discard_old_replies returned _ }
   claim never uses Gantry except [deliver, discard_old_replies]
 
   // This keeps a caller's `backoff.retry` from starting the job again on a half-finished board.
@@ -138,8 +145,18 @@ fn send_all(commands: [Command], patience: Patience) fails Halt {
   var reader = FrameReader.new()
   for at, command in commands {
     sequence = u32.of(at) else panic("a plan has fewer than 2^32 commands")
-    deliver(sequence, command, edit reader, patience) catch cause { fail Halt { at, cause } }
+    job_id = if command is :begin { new_job_id() } else { 0 }
+    deliver(sequence, command, job_id, edit reader, patience) catch cause {
+      fail Halt { at, cause }
+    }
   }
+}
+
+// It's never 0, which is what a gantry that doesn't repeat the id would reply with.
+fn new_job_id() -> u32 {
+  claim any random_id(limit) returned drawn { limit == 0xffff_ffff and result == drawn + 1 }
+
+  u32(1 + random_id(u32.max_value()))
 }
 
 // Reads until the line is quiet. Every job numbers its commands from 0, so a late reply to an
@@ -154,21 +171,28 @@ fn discard_old_replies(patience: Patience) {
 }
 
 // Sends one command until the gantry replies, and fails unless that's an acknowledgment.
-fn deliver(sequence: u32, command: Command, edit reader: FrameReader, patience: Patience)
-    fails Cause {
+fn deliver(
+  sequence: u32,
+  command: Command,
+  job_id: u32,
+  edit reader: FrameReader,
+  patience: Patience,
+) fails Cause {
+  proved require command is :begin or job_id == 0
+
   // A resend is the same frame again, which is how the gantry knows not to repeat the work.
   claim before Gantry.write(bytes) {
-    bytes == Frame { kind: :request, sequence, command }.encode()
+    bytes == Frame { kind: :request, sequence, command, job_id }.encode()
   }
 
   claim Gantry.write.calls.size <= patience.max_tries
 
   // It succeeds exactly on an acknowledgment of this very command.
-  claim succeeds == has_heard(:acknowledged, sequence, command)
+  claim succeeds == has_heard(:acknowledged, sequence, command, job_id)
 
   // A refusal is always passed on, and never made up.
   claim every refusal: Refusal {
-    fails Cause.refused(refusal) == has_heard(:refused(refusal), sequence, command)
+    fails Cause.refused(refusal) == has_heard(:refused(refusal), sequence, command, job_id)
   }
 
   // It gives up on a silent gantry only after the last try.
@@ -181,14 +205,16 @@ fn deliver(sequence: u32, command: Command, edit reader: FrameReader, patience: 
 
   // Once the gantry has replied, nothing more is sent.
   claim before Gantry.write(_) {
-    every kind: Kind { kind is :request or not has_heard(kind, sequence, command) }
+    every kind: Kind {
+      kind is :request or not has_heard(kind, sequence, command, job_id)
+    }
   }
 
   // The replies are looked for in all that came from the gantry, and in nothing else.
   claim before FrameReader.push(_, bytes) { last Gantry.read returned :received(bytes) }
   claim after Gantry.read returned :received(bytes) { FrameReader.push(bytes: bytes) called }
 
-  request = Frame { kind: :request, sequence, command }
+  request = Frame { kind: :request, sequence, command, job_id }
   for _ in 0..patience.max_tries {
     is_acknowledged =
       tasks.limit_waits(patience.reply_timeout, () => try_once(request, edit reader))
@@ -199,8 +225,12 @@ fn deliver(sequence: u32, command: Command, edit reader: FrameReader, patience: 
   fail :no_reply
 }
 
-spec fn has_heard(kind: Kind, sequence: u32, command: Command) -> Bool {
-  any FrameReader.next(_) returned found { found == Frame { kind, sequence, command } }
+spec fn has_heard(kind: Kind, sequence: u32, command: Command, job_id: u32) -> Bool {
+  any FrameReader.next(_) returned found {
+    found is some(frame)
+      and (frame.kind, frame.sequence, frame.command, frame.job_id)
+        == (kind, sequence, command, job_id)
+  }
 }
 
 // Returns true if the request is acknowledged, and false if the time runs out first.
@@ -213,8 +243,9 @@ fn try_once(request: Frame, edit reader: FrameReader) -> Bool fails Cause {
 
   loop {
     while reader.next() is some(frame) {
-      // Anything else is a late reply to an earlier command, or the line's echo of a request.
-      if not is_reply_to(frame, request.sequence, request.command) { continue }
+      // Anything else is a late reply to an earlier command or job, or the line's echo of a
+      // request.
+      if not is_reply_to(frame, request) { continue }
       if frame.kind is :refused(refusal) { fail :refused(refusal) }
       return true
     }
@@ -227,6 +258,6 @@ fn try_once(request: Frame, edit reader: FrameReader) -> Bool fails Cause {
   }
 }
 
-fn is_reply_to(frame: Frame, sequence: u32, command: Command) -> Bool {
-  frame.kind != :request and frame.sequence == sequence and frame.command == command
+fn is_reply_to(frame: Frame, request: Frame) -> Bool {
+  frame.kind != :request and frame == Frame { ..request, kind: frame.kind }
 }

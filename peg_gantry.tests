@@ -1,4 +1,5 @@
 import backoff
+import clock { FakeRandom }
 import error
 import sim
 
@@ -14,12 +15,12 @@ const small_job = Job { pegs: [left, right], peg_radius: radius, standing: [midd
 
 with Gantry = FakeGantry.new(radius, [middle])
 
-fn request(sequence: u32, command: Command) -> List<u8> {
-  Frame { kind: :request, sequence, command }.encode()
+fn request(sequence: u32, command: Command, job_id: u32 = 0) -> List<u8> {
+  Frame { kind: :request, sequence, command, job_id }.encode()
 }
 
-fn reply(kind: Kind, sequence: u32, command: Command) -> List<u8> {
-  Frame { kind, sequence, command }.encode()
+fn reply(kind: Kind, sequence: u32, command: Command, job_id: u32 = 0) -> List<u8> {
+  Frame { kind, sequence, command, job_id }.encode()
 }
 
 pub fn frame_in(bytes: [u8]) -> Frame { Frame.decode(bytes) else panic("it's one whole frame") }
@@ -38,7 +39,9 @@ fn was_told_to_rise() -> Bool {
   sent_frames().last_where(frame => frame.command is :raise | :lower)?.command == :raise
 }
 
-fn has_received(frame: [u8]) -> Bool {
+fn was_acknowledged(sequence: u32, command: Command) -> Bool {
+  job_id = if command is :begin { sent_frames()[0].job_id } else { 0 }
+  frame = reply(:acknowledged, sequence, command, job_id)
   Gantry.read.calls.any(call => call.result is some(:received(bytes)) and bytes.contains(frame))
 }
 
@@ -63,7 +66,7 @@ test "each command waits for the previous one's acknowledgment" {
   commands = small_job.plan()
   expect before Gantry.write(bytes) {
     number = frame_in(bytes).sequence
-    number == 0 or has_received(reply(:acknowledged, number - 1, commands[number - 1]))
+    number == 0 or was_acknowledged(number - 1, commands[number - 1])
   }
 }
 
@@ -83,13 +86,19 @@ test "a refusal stops the job"
   expect Gantry.standing == [middle]
 }
 
-test "only an undamaged acknowledgment of the same command counts" {
-  var damaged = reply(:acknowledged, 0, :begin)
+test "only an undamaged acknowledgment of the same command and job counts"
+    with Random = FakeRandom.new() {
+  job_id = with Random = FakeRandom.new() { new_job_id() }  // The job draws the same one.
+  var damaged = reply(:acknowledged, 0, :begin, job_id)
   damaged[14] ^= 1
   wrong = each(
     damaged,
-    request(0, :begin),
-    reply(:acknowledged, 1, :begin),
+    request(0, :begin, job_id),
+    reply(:acknowledged, 1, :begin, job_id),
+    reply(:acknowledged, 0, :begin, job_id ^ 1),
+    reply(:acknowledged, 0, :begin, job_id ^ 0x8000_0000),
+    reply(:refused(:jammed), 0, :begin, job_id ^ 1),
+    reply(:acknowledged, 0, :begin, job_id ^ 1) + reply(:acknowledged, 1, :raise),
     reply(:acknowledged, 0, :raise),
     reply(:refused(:jammed), 9, :lower),
   )
@@ -99,6 +108,45 @@ test "only an undamaged acknowledgment of the same command counts" {
   Gantry.read.answer_next(:received(wrong))
   set_pegs(small_job)
   expect sent_frames()[..3].map(frame => frame.command) == [:begin, :begin, :raise]
+  expect sent_frames()[0].job_id == job_id
+}
+
+// A gantry that acknowledges every request, and doesn't repeat a job's id.
+type OldGantry { unread: List<u8> = [] }
+
+OldGantry is Gantry {
+  fn write(edit self, bytes: [u8]) -> Gantry.write {
+    frame = frame_in(bytes)
+    @unread.append(reply(:acknowledged, frame.sequence, frame.command))
+    :sent
+  }
+
+  fn read(edit self) -> Gantry.read {
+    if @unread.is_empty() { return :timed_out }
+    :received(replace(edit @unread, []))
+  }
+}
+
+test "a gantry that doesn't repeat the job's id is sent the same begin, and nothing else"
+    with Gantry = OldGantry {} {
+  job = Job { pegs: [at(100, 100), at(900, 100)], peg_radius: 15 }
+  stopped = stop_of(job, Patience { max_tries: 3 }) else panic("it gives up")
+  expect stopped.cause == :no_reply
+  expect "{stopped}" == "the gantry stopped replying, with 0 of 2 pegs set"
+
+  begin = request(0, :begin, sent_frames()[0].job_id)
+  expect Gantry.write.calls.map(call => call.args.bytes) == [begin, begin, begin]
+}
+
+test "each job has its own id, and so does each begin that the rest of a job sends" {
+  stopped = stopped_at(:set_peg(right), :no_reply)
+  for _ in 0..2 {
+    set_pegs(Job { pegs: [], peg_radius: radius })
+    _ = stopped.rest_of_job(_ => false)
+  }
+
+  ids = sent_frames().filter(frame => frame.command is :begin).map(frame => frame.job_id)
+  expect ids.size == 4 and Set.of(ids).size == 4 and not ids.has(0)
 }
 
 test "a line that closes stops the job" {
@@ -166,8 +214,9 @@ test "the fake answers a repeated begin afresh, and any other resend as it did b
   with Gantry = edit gantry {
     expect set_pegs(small_job) fails Stopped { cause: :refused(:jammed), .. }
     Gantry.clear_jam()
-    _ = Gantry.write(request(sequence, command))
-    expect Gantry.read() == :received(reply(kind, sequence, command))
+    job_id = sent_frames()[sequence].job_id
+    _ = Gantry.write(request(sequence, command, job_id))
+    expect Gantry.read() == :received(reply(kind, sequence, command, job_id))
   }
 
   expect gantry.carried_out == [:begin]
@@ -329,8 +378,7 @@ test "the order of commands holds on a bad line too"
   expect Gantry.write.calls.size > 2 * commands.size
   expect before Gantry.write(bytes) {
     frame = frame_in(bytes)
-    frame.sequence == 0
-      or has_received(reply(:acknowledged, frame.sequence - 1, commands[frame.sequence - 1]))
+    frame.sequence == 0 or was_acknowledged(frame.sequence - 1, commands[frame.sequence - 1])
   }
 
   expect before Gantry.write(bytes) {

@@ -58,7 +58,7 @@ pub fn Stopped.rest_of_job<E>(
   self,
   is_standing: fn(Point) -> Bool fails E,
   patience: Patience = Patience {},
-) -> Job fails Stopped | E uses Gantry, tasks {
+) -> Job fails Stopped | E uses Gantry, Random, tasks {
   spec is_there = @in_doubt is some(peg) and is_standing(peg)
 
   // It asks only once the gantry has replied to that peg's command, or to one that came after it.

@@ -27,6 +27,8 @@ class Gantry:
         tty.setraw(self.device)
         self.last_request = self.last_reply = self.next_sequence = self.head = None
         self.is_raised, self.holes, self.standing = False, [], []
+        self.job_ids = set()
+        self.late_replies = b""  # These go out just before the next reply.
 
     def reply_to(self, frame):
         _, _, sequence, opcode, x, y = BODY.unpack(frame[:11])
@@ -35,6 +37,9 @@ class Gantry:
             return self.last_reply
 
         assert sequence == (0 if opcode == b"B" else self.next_sequence)
+        if opcode == b"B":
+            self.job_ids.add(frame[7:11])
+
         kind = JAMMED if len(self.standing) == self.jam_after else ACKNOWLEDGED
         if kind == ACKNOWLEDGED:
             self.carry_out(opcode, (x, y))
@@ -75,7 +80,8 @@ def run(demo, gantry, pegs):
                 os.close(gantry.line)
                 break
 
-            os.write(gantry.line, gantry.reply_to(frame))
+            os.write(gantry.line, gantry.late_replies + gantry.reply_to(frame))
+            gantry.late_replies = b""
 
         output = client.communicate(timeout=30)[0]
     finally:
@@ -99,15 +105,20 @@ with tempfile.TemporaryDirectory() as folder:
     code, output = run(demo, Gantry(unplug_after=3), 12)
     assert code == 1 and "the line to the gantry closed, with 3 of 12 pegs set" in output, output
 
-    # A job that jams at B can be started again, though its first frame is the same as the last.
+    # A job that jams at B can be started again, though its first command is the same as the last.
     gantry = Gantry(jam_after=0)
     code, output = run(demo, gantry, 12)
     assert code == 1 and "the gantry jammed, with 0 of 12 pegs set" in output, output
-    assert gantry.last_request == encode(0, 0, b"B", 0, 0)
+    assert gantry.last_request[:7] == encode(0, 0, b"B", 0, 0)[:7]
 
-    # The line also holds a second refusal, as it would if B had been resent.
+    # The line also holds a second refusal, as it would if B had been resent, and a third arrives
+    # once the next job has sent its own B.
     os.write(gantry.line, gantry.last_reply)
+    gantry.late_replies = gantry.last_reply
     gantry.jam_after = None
     code, output = run(demo, gantry, 12)
     assert (code, output) == (0, "set 12 pegs\n"), output
     assert len(gantry.standing) == len(set(gantry.standing)) == 12
+
+    # Each run of the program drew its own id.
+    assert len(gantry.job_ids) == 2 and bytes(4) not in gantry.job_ids
