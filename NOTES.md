@@ -31,7 +31,6 @@
 - A job raises the head before its first travel, and again when it's done, even if it has no pegs.
 - After a stop, `set_pegs` sends nothing more, so the head may be left lowered. A frame that it had
   already sent may still reach the gantry, and move it.
-- A `settle_time` of 0 discards nothing. A `reply_timeout` of 0 sends nothing, and stops the job with
-  `no_reply`.
+- A `reply_timeout` of 0 sends nothing, and stops the job with `no_reply`.
 - The client doesn't know the size of the bed. A peg that's out of reach stops the job when the
   gantry refuses the travel, which is before any peg is set.

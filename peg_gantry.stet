@@ -66,11 +66,7 @@ pub type Tries = Int where it >= 1
 
 // The gantry replies once it has finished a command, so `reply_timeout * max_tries` has to be
 // longer than its slowest one. A resend that comes too early does no harm.
-pub data Patience {
-  reply_timeout: Duration = 2s,
-  max_tries: Tries = 10,
-  settle_time: Duration = 100ms,  // How long the line has to be quiet before a job starts.
-}
+pub data Patience { reply_timeout: Duration = 2s, max_tries: Tries = 10 }
 
 // Drills the job's holes and sets its pegs. Nothing is sent if it fails with an Overlap.
 pub fn set_pegs(job: Job, patience: Patience = Patience {}) fails Overlap | Stopped
@@ -135,13 +131,11 @@ fn send_all(commands: [Command], patience: Patience) fails Halt {
     }
   }
 
-  claim before deliver(_, _, _, _, _) { discard_old_replies returned _ }
-  claim never uses Gantry except [deliver, discard_old_replies]
+  claim never uses Gantry except [deliver]
 
   // This keeps a caller's `backoff.retry` from starting the job again on a half-finished board.
   tasks.mark_side_effect()
 
-  discard_old_replies(patience)
   var reader = FrameReader.new()
   for at, command in commands {
     sequence = u32.of(at) else panic("a plan has fewer than 2^32 commands")
@@ -157,17 +151,6 @@ fn new_job_id() -> u32 {
   claim any random_id(limit) returned drawn { limit == 0xffff_ffff and result == drawn + 1 }
 
   u32(1 + random_id(u32.max_value()))
-}
-
-// Reads until the line is quiet. Every job numbers its commands from 0, so a late reply to an
-// earlier job could pass for one to this job. If the line has closed, the first command finds out.
-fn discard_old_replies(patience: Patience) {
-  claim never uses Gantry except [Gantry.read]
-
-  // The outer limit is for a line that's never quiet.
-  tasks.limit_waits(patience.settle_time + patience.reply_timeout, () => {
-    while tasks.limit_waits(patience.settle_time, () => Gantry.read()) is :received(_) {}
-  })
 }
 
 // Sends one command until the gantry replies, and fails unless that's an acknowledgment.

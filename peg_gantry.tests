@@ -103,8 +103,7 @@ test "only an undamaged acknowledgment of the same command and job counts"
     reply(:refused(:jammed), 9, :lower),
   )
 
-  Gantry.read.answer_next(:timed_out)  // The line is quiet before the job.
-  Gantry.write.answer_next(:sent)      // The first frame never reaches the gantry.
+  Gantry.write.answer_next(:sent)  // The first frame never reaches the gantry.
   Gantry.read.answer_next(:received(wrong))
   set_pegs(small_job)
   expect sent_frames()[..3].map(frame => frame.command) == [:begin, :begin, :raise]
@@ -153,10 +152,7 @@ test "a line that closes stops the job" {
   if each(true, false) {
     Gantry.write.answer_next(each(:closed, :malformed))
   } else {
-    // It closes either before the job or after the first frame, and stays closed.
-    ending: Gantry.read = each(:closed, :malformed)
-    Gantry.read.answer_next(each(:timed_out, ending))
-    Gantry.read.answer_next(ending)
+    Gantry.read.answer_next(each(:closed, :malformed))
   }
 
   expect set_pegs(small_job) fails Stopped { cause: :disconnected, .. }
@@ -428,19 +424,18 @@ test "endless noise doesn't put off a resend" with Gantry = Static {} {
   expect Gantry.write.calls.size == 10
 }
 
-test "endless noise puts off the start by only one reply timeout" with Gantry = Static {} {
+test "endless noise doesn't put off the start" with Gantry = Static {} {
   start = Clock.monotonic()
-  patience = Patience { settle_time: 1s, reply_timeout: 5s, max_tries: 1 }
+  patience = Patience { reply_timeout: 5s, max_tries: 1 }
   expect set_pegs(small_job, patience) fails Stopped { cause: :no_reply, .. }
-  expect (Clock.monotonic() - start).seconds() == 1 + 5 + 5
+  expect (Clock.monotonic() - start).seconds() == 5
 }
 
-test "a job waits for the line to settle, and for no longer" {
+test "a job starts at once" {
   sim.set_max_delay(0ms)  // Otherwise each call of the fake takes a little time.
-  settle_time = each(100ms, 3s)
   start = Clock.monotonic()
-  set_pegs(small_job, Patience { settle_time })
-  expect Clock.monotonic() - start == settle_time
+  set_pegs(small_job)
+  expect Clock.monotonic() - start == 0ms
 }
 
 test "a canceled job sends nothing more"

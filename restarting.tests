@@ -140,7 +140,7 @@ test "the first job's late refusal doesn't stop the second" {
   expect line.gantry.standing.sorted() == two_pegs.pegs
 }
 
-test "old replies are discarded even if they take longer than the settle time to read" {
+test "a long queue of old replies doesn't stop a job" {
   var line = line_for(two_pegs)
   fates = List.filled(200, Fate.jams_slowly)
   expect run(edit line, two_pegs, fates, max_tries: 200)?.cause == :no_reply
