@@ -474,6 +474,38 @@ test "a board can be finished after a jam at any command" {
   expect gantry.struck.is_empty() and gantry.forced.is_empty()
 }
 
+const three_pegs = Job { pegs: [at(100, 100), at(500, 100), at(900, 100)], peg_radius: 15 }
+
+test "finishing a board doesn't drill its holes again"
+    with Gantry = FakeGantry.new(15).jamming_at(:set_peg(at(500, 100))) {
+  stopped = stop_of(three_pegs) else panic("it jams")
+  Gantry.clear_jam()
+  set_pegs(stopped.rest_of_job(peg => Gantry.standing.has(peg)))
+
+  expect Gantry.holes == three_pegs.pegs
+  expect Gantry.standing.sorted() == three_pegs.pegs
+  expect Gantry.struck.is_empty() and Gantry.forced.is_empty()
+}
+
+test "the holes are remembered through a second stop, apart from one whose drill jammed" {
+  var gantry = FakeGantry.new(15).jamming_at(:drill(at(500, 100)))
+  second = with Gantry = edit gantry {
+    (stop_of(three_pegs) else panic("it jams")).rest_of_job(_ => false)
+  }
+
+  drills = second.plan().filter(command => command is :drill(_))
+  expect drills == [:drill(at(500, 100)), :drill(at(900, 100))]
+
+  gantry.clear_jam()
+  gantry = gantry.jamming_at(:set_peg(left))
+  third = with Gantry = edit gantry {
+    (stop_of(second) else panic("it jams")).rest_of_job(_ => false)
+  }
+
+  expect gantry.holes == three_pegs.pegs
+  expect third.plan() == [:begin, :raise, :travel(left), :lower, :set_peg(left), :raise]
+}
+
 test "a caller's retry doesn't start a stopped job again"
     with Gantry = FakeGantry.new(radius, [middle]).jamming_at(:set_peg(left)) {
   var attempts = 0
