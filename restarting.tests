@@ -29,6 +29,9 @@ type BadLine {
   on_the_way: List<InFlight> = [],  // Replies
   arrived: List<InFlight> = [],
 
+  finished_holes: List<Point> = [],  // A job has heard that these were drilled.
+  drilled_again: List<Point> = [],   // The gantry was told to drill these after that.
+
   // These are about the current job alone.
   is_unplugged: Bool = false,
   sent: List<Frame> = [],
@@ -41,6 +44,7 @@ BadLine is Gantry {
     request = frame_in(bytes)
     if not @may_send(request) { @sent_early.push(request) }
     @sent.push(request)
+    if request.command is :drill(hole) and @finished_holes.has(hole) { @drilled_again.push(hole) }
 
     fate: Fate = if @fates.is_empty() { :answered } else { @fates.remove(0) }
     @is_unplugged = fate is :unplugged
@@ -69,7 +73,13 @@ BadLine is Gantry {
     if @arrived.is_empty() { return :timed_out }
 
     reply = @arrived.remove(0)
-    if reply.job_number == @job_number { @heard.push(reply.frame) }
+    if reply.job_number == @job_number {
+      @heard.push(reply.frame)
+      if reply.frame.kind is :acknowledged and reply.frame.command is :drill(hole) {
+        @finished_holes.push_unique(hole)
+      }
+    }
+
     :received(reply.frame.encode())
   }
 }
@@ -269,6 +279,10 @@ fn expect_true_report(stopped: Stopped, job: Job, line: BadLine) {
 fn expect_finished(line: BadLine, job: Job) {
   expect line.gantry.standing.sorted() == (job.standing + job.pegs).sorted()
   expect line.gantry.struck.is_empty() and line.gantry.forced.is_empty()
+
+  // Each hole was drilled until a job heard that it was done, and never after that.
+  expect line.finished_holes.sorted() == job.pegs.sorted()
+  expect line.drilled_again.is_empty()
 }
 
 type Percent = Int where 0 <= it <= 100
