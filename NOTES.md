@@ -33,4 +33,5 @@
   already sent may still reach the gantry, and move it.
 - A `reply_timeout` of 0 sends nothing, and stops the job with `no_reply`.
 - The client doesn't know the size of the bed. A peg that's out of reach stops the job when the
-  gantry refuses the travel, which is before any peg is set.
+  gantry refuses the travel. That's before any peg is set if the job drills that peg's hole, but
+  may be later for one that's in `drilled`.

@@ -9,10 +9,10 @@ import ./core/responder { Responder }
 // `struck` and `forced`.
 pub type FakeGantry {
   pub readonly standing: List<Point>,  // A peg that was set twice is here twice.
-  pub readonly holes: List<Point> = [],
+  pub readonly holes: List<Point>,     // A hole that was drilled twice is here twice.
   // The pegs that the lowered head moved or worked within the radius of, once each.
   pub readonly struck: List<Point> = [],
-  pub readonly forced: List<Point> = [],  // The pegs that it set where it had drilled no hole.
+  pub readonly forced: List<Point> = [],  // The pegs that it set where there was no hole.
   pub readonly carried_out: List<Command> = [],
   pub readonly head: Point = Point { x: 0, y: 0 },
   pub readonly is_raised: Bool = false,
@@ -38,8 +38,13 @@ fn Fault.hits_next(edit self) -> Bool {
   @period is some(period) and @chances % period == 0
 }
 
-pub fn FakeGantry.new(peg_radius: Radius, standing: [Point] = []) -> FakeGantry {
-  FakeGantry { peg_radius, standing }
+// `standing` and `holes` are what its board starts with.
+pub fn FakeGantry.new(
+  peg_radius: Radius,
+  standing: [Point] = [],
+  holes: [Point] = [],
+) -> FakeGantry {
+  FakeGantry { peg_radius, standing, holes }
 }
 
 // It refuses to travel beyond this corner.

@@ -339,6 +339,33 @@ test "a peg that's out of reach stops the job before any peg is set" (
   }
 }
 
+test "holes that are there already spare their drilling and its visit, and change nothing else" (
+  cells: List<(Cell, Cell, Bool)>,
+  holes: List<(Cell, Cell)>,
+  has_hole: List<Bool>,
+) {
+  plain = crowded_job(cells)
+  var drilled = holes.map(((column, row)) => at(column * 2 * radius, row * 2 * radius))
+  for i, peg in plain.pegs {
+    if has_hole.get(i) == true { drilled.push(peg) }
+  }
+
+  job = Job { ..plain, drilled }
+  var gantry = FakeGantry.new(radius, job.standing, drilled)
+  with Gantry = edit gantry { set_pegs(job) }
+  expect gantry.struck.is_empty() and gantry.forced.is_empty()
+
+  work = plain.plan().filter(command => {
+    command is :set_peg(_) or (command is :drill(hole) and not drilled.has(hole))
+  })
+
+  expect gantry.carried_out.filter(command => command is :drill(_) | :set_peg(_)) == work
+
+  given = job.pegs.filter(peg => drilled.has(peg))
+  expect given.all(peg => gantry.carried_out.count(command => command == :travel(peg)) == 1)
+  expect Job { ..job, drilled: given }.plan() == job.plan()
+}
+
 test "after its first travel, the head is lifted only where a peg is in its way" (
   cells: List<(Cell, Cell, Bool)>,
 ) {
@@ -485,6 +512,14 @@ test "finishing a board doesn't drill its holes again"
   expect Gantry.holes == three_pegs.pegs
   expect Gantry.standing.sorted() == three_pegs.pegs
   expect Gantry.struck.is_empty() and Gantry.forced.is_empty()
+}
+
+test "a peg is forced only if the fake's board lacks the hole that the job was given" {
+  drilled: List<Point> = [left, at(500, 100), at(500, 100), at(700, 700)]
+  has_holes = each(true, false)
+  var gantry = FakeGantry.new(15, holes: if has_holes { drilled } else { [] })
+  with Gantry = edit gantry { set_pegs(Job { ..three_pegs, drilled }) }
+  expect gantry.forced == if has_holes { [] } else { [at(500, 100), left] }
 }
 
 test "the holes are remembered through a second stop, apart from one whose drill jammed" {

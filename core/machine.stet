@@ -11,11 +11,16 @@ pub spec data Machine {
   has_dragged: Bool,   // A travel at drilling height came within the radius of a standing peg.
   has_struck: Bool,    // It came down, drilled or set a peg within the radius of a standing peg.
   has_missed: Bool,    // It was told to drill or set a peg while it was raised, or somewhere else.
-  has_forced: Bool,    // It was told to set a peg where it hadn't drilled a hole.
+  has_forced: Bool,    // It was told to set a peg where there was no hole.
 }
 
-// The machine after these commands, on a board where `standing` were there before.
-pub spec fn after_all(commands: [Command], standing: [Point], radius: Int) -> Machine {
+// The machine after these commands, on a board where `standing` and `drilled` were there before.
+pub spec fn after_all(
+  commands: [Command],
+  standing: [Point],
+  drilled: [Point],
+  radius: Int,
+) -> Machine {
   claim result.standing == standing + pegs_set_by(commands)
 
   last = commands.last() else return Machine {
@@ -29,7 +34,12 @@ pub spec fn after_all(commands: [Command], standing: [Point], radius: Int) -> Ma
     has_forced: false,
   }
 
-  after_one(after_all(commands[..commands.size - 1], standing, radius), last, radius)
+  after_one(
+    after_all(commands[..commands.size - 1], standing, drilled, radius),
+    last,
+    drilled,
+    radius,
+  )
 }
 
 // The pegs that these commands say to set, in order.
@@ -44,7 +54,7 @@ pub proof fn pegs_of_parts(first: [Command], second: [Command]) {
   claim pegs_set_by(first + second) == pegs_set_by(first) + pegs_set_by(second)
 }
 
-spec fn after_one(machine: Machine, command: Command, radius: Int) -> Machine {
+spec fn after_one(machine: Machine, command: Command, drilled: [Point], radius: Int) -> Machine {
   match command {
     :begin => machine
     :raise => Machine { ..machine, is_raised: true }
@@ -61,7 +71,7 @@ spec fn after_one(machine: Machine, command: Command, radius: Int) -> Machine {
     :set_peg(place) => Machine {
       ..working_at(machine, place, radius),
       standing: machine.standing + [place],
-      has_forced: machine.has_forced or not machine.holes.has(place),
+      has_forced: machine.has_forced or not (machine.holes.has(place) or drilled.has(place)),
     }
   }
 }

@@ -11,6 +11,7 @@ pub data Job {
   pegs: List<Point>,  // Where to set pegs, in any order.
   peg_radius: Radius,
   standing: List<Point> = [],  // The pegs that are in the board already.
+  drilled: List<Point> = [],   // The places that have a hole already, which isn't drilled again.
 }
 
 // `peg` is one of the job's pegs, and `other` is another of them or one that's standing.
@@ -20,10 +21,10 @@ pub Overlap is Shown {
   fn text(self) -> Text { "the peg at {@peg} would overlap the one at {@other}" }
 }
 
-// Returns the commands for a job, without sending them. They drill every hole, and then set the
-// pegs on the way back.
+// Returns the commands for a job, without sending them. They drill every hole that's missing, and
+// then set the pegs on the way back.
 pub fn Job.plan(self) -> List<Command> fails Overlap {
-  spec machine = after_all(result, @standing, @peg_radius)
+  spec machine = after_all(result, @standing, @drilled, @peg_radius)
 
   // A travel at drilling height never passes within a peg's radius of a standing peg.
   claim if succeeds { not machine.has_dragged }
@@ -31,9 +32,10 @@ pub fn Job.plan(self) -> List<Command> fails Overlap {
   // The head never comes down, drills or sets a peg within a peg's radius of a standing peg.
   claim if succeeds { not machine.has_struck }
 
-  // Each peg's hole is drilled exactly once, before that peg is set, and no other hole is drilled.
+  // Each peg that has no hole yet gets exactly one, before it's set, and no other hole is drilled.
   claim if succeeds {
-    is_permutation(machine.holes, @pegs) and not machine.has_forced
+    is_permutation(machine.holes, @pegs.filter(peg => not @drilled.has(peg)))
+      and not machine.has_forced
   }
 
   // The head is left raised, so that the board can be taken out.
@@ -55,8 +57,9 @@ pub fn Job.plan(self) -> List<Command> fails Overlap {
   stops = route.nearest_first(@pegs)
   proof room_in_any_order(self, stops.reversed())
 
-  var planner = Planner.new(@standing, @peg_radius)
-  for hole in stops { planner.drill(hole) }
+  var planner = Planner.new(@standing, @drilled, @peg_radius)
+  drilled = Set.of(@drilled)
+  for hole in stops.filter(stop => not drilled.has(stop)) { planner.drill(hole) }
 
   for at, peg in stops.reversed() {
     invariant planner.standing == @standing + stops.reversed()[..at] and planner.is_for(self)
@@ -75,9 +78,10 @@ type Planner {
   standing: List<Point>,
   radius: Radius,
   standing_at_first: ProofOnly<List<Point>>,
+  drilled_at_first: ProofOnly<List<Point>>,
   holes: ProofOnly<List<Point>>,
 }
-  claim after_all(@commands, @standing_at_first, @radius) == Machine {
+  claim after_all(@commands, @standing_at_first, @drilled_at_first, @radius) == Machine {
     head: @head,
     is_raised: false,
     standing: @standing,
@@ -90,16 +94,19 @@ type Planner {
   claim @commands.first() == :begin and not @commands[1..].has(:begin)
 
 spec fn Planner.is_for(self, job: Job) -> Bool {
-  @radius == job.peg_radius and @standing_at_first == job.standing
+  @radius == job.peg_radius
+    and @standing_at_first == job.standing
+    and @drilled_at_first == job.drilled
 }
 
-fn Planner.new(standing: [Point], radius: Radius) -> Planner {
+fn Planner.new(standing: [Point], drilled: [Point], radius: Radius) -> Planner {
   Planner {
     commands: [:begin],
     head: none,
     standing,
     radius,
     standing_at_first: proof_only(standing),
+    drilled_at_first: proof_only(drilled),
     holes: proof_only([]),
   }
 }
@@ -113,7 +120,8 @@ fn Planner.drill(edit self, place: Point) {
 }
 
 fn Planner.set_peg(edit self, place: Point) {
-  proved require is_vacant(place, @standing, @radius) and @holes.has(place)
+  proved require is_vacant(place, @standing, @radius)
+  proved require @holes.has(place) or @drilled_at_first.has(place)
 
   @go_to(place)
   @commands.push(:set_peg(place))

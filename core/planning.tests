@@ -36,6 +36,24 @@ test "the drill is lifted over a standing peg only if that's in its way" {
   expect commands[4..].starts_with([Command.drill(left)] + way + [Command.drill(right)])
 }
 
+test "a peg that has a hole is set without drilling, and the drill doesn't visit it" {
+  (first, second, third) = (at(100, 100), at(500, 100), at(900, 100))
+  drilled: List<Point> = [first, second, second, at(700, 700)]
+  expect Job { pegs: [first, second, third], peg_radius: 15, drilled }.plan()
+    == [Command.begin]
+      + lifting_to(third)
+      + [Command.drill(third), :set_peg(third)]
+      + lifting_to(second)
+      + [Command.set_peg(second)]
+      + lifting_to(first)
+      + [Command.set_peg(first), :raise]
+}
+
+test "a hole that's only near a peg's place doesn't count" {
+  job = Job { pegs: [left], peg_radius: 20 }
+  expect Job { ..job, drilled: [at(101, 100), at(100, 99)] }.plan() == job.plan()
+}
+
 test "a job with no pegs only raises the head" {
   expect Job { pegs: [], peg_radius: 20, standing: [left] }.plan() == [:begin, :raise]
 }
