@@ -6,8 +6,6 @@
   start right on one. We take the rule with no exception, so the head rises after every peg. To
   leave some travels low, a job drills all of its holes first, and then sets the pegs on the way
   back. If the real head can slide off a peg, one pass would do, with half the travel.
-- **May a hole be drilled twice?** The job that finishes a board drills its empty holes again, after
-  every stop. If that loosens a peg, a `Job` needs a list of the holes that are there already.
 - **Should the fake report pegs that overlap?** It reports a peg as struck when the head comes within
   one radius. If a job's `standing` leaves out a peg that's between one and two radii from a new one,
   the fake sets the new one and reports nothing.
@@ -19,11 +17,13 @@
 1. A frame is accepted only when its checksum matches.
 2. Encoding and then decoding any frame gives it back unchanged.
 3. A travel at drilling height never passes within a peg's radius of a standing peg.
-4. Each peg is set exactly once, even after resends.
+4. Each peg is set exactly once, even after resends, in a hole that was drilled or given as drilled.
 5. No command is sent before the previous one is acknowledged.
 6. A refusal stops the job, and the caller is told truly which pegs were set.
 7. On a line that keeps its order, a reply to an earlier job, however late, never makes a job send a
    command, stop, or misreport a peg. The only exception is two jobs that draw the same id.
+8. However often a board is stopped and finished by `rest_of_job`, no hole is drilled again once its
+   drilling was acknowledged.
 
 ## Other rules
 - A peg that's listed twice, or that's listed and already standing, is an overlap, and isn't skipped.

@@ -100,6 +100,18 @@ pub fn set_pegs(job: Job, patience: Patience = Patience {}) fails Overlap | Stop
     every peg in stopped.remaining { deliver(command: :set_peg(peg)) never called }
   }
 
+  // A hole counts as drilled exactly when the command to drill it was acknowledged.
+  claim if fails Stopped(stopped) {
+    every hole: Point {
+      stopped.has_drilled(hole) == deliver(command: :drill(hole)) returned _
+    }
+  }
+
+  // The gantry is never told to drill a hole that's there already.
+  claim before deliver(_, command, _, _, _) {
+    not (command is :drill(hole) and job.drilled.has(hole))
+  }
+
   plan = job.plan()
   send_all(plan, patience) catch halt { fail report(job, plan, halt.at, halt.cause) }
 }

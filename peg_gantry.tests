@@ -564,7 +564,7 @@ test "a peg that was set without a word is in doubt, and isn't set again" {
   expect gantry.standing == [left]
 
   rest = with Gantry = edit gantry { stopped.rest_of_job(_ => true) }
-  expect rest == Job { pegs: [], peg_radius: radius, standing: [left] }
+  expect rest == Job { pegs: [], peg_radius: radius, standing: [left], drilled: [left] }
 }
 
 fn stopped_at(command: Command, cause: Cause) -> Stopped {
@@ -580,6 +580,17 @@ test "the rest of a job asks about a peg only once the gantry has replied, even 
   with Gantry = edit gantry {
     rest = stopped.rest_of_job(_ => Gantry.is_jammed or Gantry.carried_out == [:begin])
     expect rest.standing == [middle, right]
+  }
+}
+
+test "a hole whose drill went unanswered is drilled again" {
+  // The fifth command drills the hole.
+  var gantry = FakeGantry.new(radius).dropping_acknowledgments(period: 5)
+  job = Job { pegs: [left], peg_radius: radius }
+  with Gantry = edit gantry {
+    stopped = stop_of(job, Patience { max_tries: 1 }) else panic("it gives up")
+    expect Gantry.holes == [left]
+    expect stopped.rest_of_job(_ => false) == job
   }
 }
 

@@ -22,6 +22,7 @@ pub spec fn after_all(
   radius: Int,
 ) -> Machine {
   claim result.standing == standing + pegs_set_by(commands)
+  claim every hole: Point { result.holes.has(hole) == commands.has(:drill(hole)) }
 
   last = commands.last() else return Machine {
     head: none,

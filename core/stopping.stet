@@ -12,6 +12,7 @@ pub type Stopped {
   // standing or not, and only a look at the board can tell.
   pub readonly in_doubt: Point?,
   pub readonly remaining: List<Point>,  // The pegs that it was never told to set.
+  drilled: List<Point>,                 // The holes that the gantry said it had drilled.
   job: Job,
 }
   // Each of the job's pegs is in exactly one of the three, and nothing else is.
@@ -24,6 +25,8 @@ spec fn as_list(peg: Point?) -> [Point] {
 
 spec fn Stopped.is_about(self, job: Job) -> Bool { @job == job }
 
+spec fn Stopped.has_drilled(self, hole: Point) -> Bool { @drilled.has(hole) }
+
 // The report for a job whose command number `at` is the first that wasn't acknowledged.
 fn report(job: Job, commands: [Command], at: Size, cause: Cause) -> Stopped {
   require at < commands.size
@@ -33,6 +36,7 @@ fn report(job: Job, commands: [Command], at: Size, cause: Cause) -> Stopped {
   claim as_list(result.in_doubt) == pegs_set_by([commands[at]])
   claim result.remaining == pegs_set_by(commands[at + 1..])
   claim every peg in result.remaining { not commands[..at + 1].has(:set_peg(peg)) }
+  claim every hole: Point { result.drilled.has(hole) == commands[..at].has(:drill(hole)) }
 
   proof picks_pegs(commands[..at])
   proof picks_pegs(commands[at + 1..])
@@ -43,12 +47,17 @@ fn report(job: Job, commands: [Command], at: Size, cause: Cause) -> Stopped {
     placed: commands[..at].filter_map(peg_set_by),
     in_doubt: peg_set_by(commands[at]),
     remaining: commands[at + 1..].filter_map(peg_set_by),
+    drilled: commands[..at].filter_map(hole_drilled_by),
     job,
   }
 }
 
 fn peg_set_by(command: Command) -> Point? {
   if command is :set_peg(peg) { peg } else { none }
+}
+
+fn hole_drilled_by(command: Command) -> Point? {
+  if command is :drill(hole) { hole } else { none }
 }
 
 // Returns the job that finishes the board. If a peg is in doubt, it asks `is_standing` about that.
@@ -80,10 +89,19 @@ pub fn Stopped.rest_of_job<E>(
       and result.peg_radius == @job.peg_radius
   }
 
+  // No hole is forgotten, however many stops came before, and none is made up.
+  claim if succeeds { result.drilled == @job.drilled + @drilled }
+
   // That job is never refused for an overlap.
   claim if succeeds { has_room(result) }
 
-  var rest = Job { ..@job, pegs: @remaining, standing: @job.standing + @placed }
+  var rest = Job {
+    ..@job,
+    pegs: @remaining,
+    standing: @job.standing + @placed,
+    drilled: @job.drilled + @drilled,
+  }
+
   if @in_doubt is some(peg) {
     if @cause is not :refused(_) {
       catch_up(patience) catch cause { fail Stopped { ..self, cause } }
