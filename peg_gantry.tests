@@ -174,6 +174,14 @@ test "the fake reports a peg that it has just set, and then drills or sets anoth
   expect Gantry.struck == [left]
 }
 
+test "the fake reports a neighbor that a new peg overlaps, but not one that it just touches" {
+  (x, is_struck) = each((120, true), (129, true), (130, false))
+  neighbor = at(u16(x), 100)
+  var gantry = FakeGantry.new(15, [neighbor])
+  with Gantry = edit gantry { set_pegs(Job { pegs: [left], peg_radius: 15 }) }
+  expect gantry.struck == if is_struck { [neighbor] } else { [] }
+}
+
 test "the fake reports a peg that's set where it drilled no hole" {
   send_all(
     [:begin, :travel(left), :drill(left), :travel(at(0, 0)), :set_peg(at(0, 0))],
