@@ -282,6 +282,7 @@ pub fn crowded_job(cells: [(Cell, Cell, Bool)]) -> Job {
 type Move = raise | lower | travel(Cell) | drill | set_peg
 
 // The places are on one line, so a peg is hit if it's within the radius of the span that's covered.
+// A hole or a new peg has a radius of its own too.
 test "the fake reports just the pegs that its lowered head has hit, whatever it's told" (
   moves: List<Move>,
 ) {
@@ -298,6 +299,10 @@ test "the fake reports just the pegs that its lowered head has hit, whatever it'
       hit.extend(standing.filter(peg => low - radius <= peg.x <= high + radius))
     }
 
+    if move is :drill | :set_peg {
+      hit.extend(standing.filter(peg => (Int(peg.x) - head.x).abs() < 2 * radius))
+    }
+
     if move is :set_peg { standing.push(head) }
     commands.push(match move {
       :raise => :raise
@@ -311,6 +316,27 @@ test "the fake reports just the pegs that its lowered head has hit, whatever it'
   var gantry = FakeGantry.new(radius, [at(60, 0)])
   with Gantry = edit gantry { send_all(commands, Patience {}) }
   expect gantry.struck.sorted() == hit.keys().sorted()
+}
+
+type Near = u16 where it < 12
+type SmallRadius = Radius where it <= 4
+
+test "a job that's told of no standing pegs strikes just those that it should have been refused for" (
+  place: (Near, Near),
+  others: List<(Near, Near)>,
+  peg_radius: SmallRadius,
+  has_hole: Bool,
+) {
+  peg = at(place.0, place.1)
+  standing = others.map(((x, y)) => at(x, y))
+  job = Job { pegs: [peg], peg_radius, drilled: if has_hole { [peg] } else { [] } }
+  var gantry = FakeGantry.new(peg_radius, standing, job.drilled)
+  with Gantry = edit gantry { set_pegs(job) }
+
+  for other in standing {
+    is_refused = Job { ..job, standing: [other] }.plan() fails Overlap { .. }
+    expect gantry.struck.count(struck => struck == other) == Int(is_refused)
+  }
 }
 
 test "each peg is set once and none is struck, whatever the line loses" (
