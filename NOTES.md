@@ -6,9 +6,6 @@
   start right on one. We take the rule with no exception, so the head rises after every peg. To
   leave some travels low, a job drills all of its holes first, and then sets the pegs on the way
   back. If the real head can slide off a peg, one pass would do, with half the travel.
-- **Should the fake report pegs that overlap?** It reports a peg as struck when the head comes within
-  one radius. If a job's `standing` leaves out a peg that's between one and two radii from a new one,
-  the fake sets the new one and reports nothing.
 - **Is the head a point?** The clearance is the peg's radius, as SPEC.md says, measured from the
   peg's center to the head's. If the head has a width that matters, the caller has to add it to
   `peg_radius`, which also keeps the pegs further apart.

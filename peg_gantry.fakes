@@ -10,7 +10,8 @@ import ./core/responder { Responder }
 pub type FakeGantry {
   pub readonly standing: List<Point>,  // A peg that was set twice is here twice.
   pub readonly holes: List<Point>,     // A hole that was drilled twice is here twice.
-  // The pegs that the lowered head moved or worked within the radius of, once each.
+  // The pegs that the lowered head came within the radius of, or that a new hole or peg overlapped,
+  // once each.
   pub readonly struck: List<Point> = [],
   pub readonly forced: List<Point> = [],  // The pegs that it set where there was no hole.
   pub readonly carried_out: List<Command> = [],
@@ -139,14 +140,20 @@ fn FakeGantry.carry_out(edit self, command: Command) {
       @head = to
     }
     :drill(place) => {
-      @sweep_to(place)
+      @work_at(place)
       @holes.push(place)
     }
     :set_peg(place) => {
-      @sweep_to(place)
+      @work_at(place)
       if not @holes.has(place) { @forced.push(place) }
       @standing.push(place)
     }
+  }
+}
+
+fn FakeGantry.work_at(edit self, place: Point) {
+  for peg in @standing {
+    if geometry.pegs_overlap(place, peg, @peg_radius) { @struck.push_unique(peg) }
   }
 }
 

@@ -9,7 +9,7 @@ pub spec data Machine {
   standing: List<Point>,
   holes: List<Point>,  // Those that these commands drilled, including any that they then filled.
   has_dragged: Bool,   // A travel at drilling height came within the radius of a standing peg.
-  has_struck: Bool,    // It came down, drilled or set a peg within the radius of a standing peg.
+  has_struck: Bool,    // It came down on a standing peg, or a new hole or peg overlapped one.
   has_missed: Bool,    // It was told to drill or set a peg while it was raised, or somewhere else.
   has_forced: Bool,    // It was told to set a peg where there was no hole.
 }
@@ -83,9 +83,17 @@ spec fn is_clear(machine: Machine, to: Point, radius: Int) -> Bool {
 }
 
 // The place is further than `radius` from the center of each peg.
-pub spec fn is_vacant(place: Point, standing: [Point], radius: Int) -> Bool {
+spec fn is_vacant(place: Point, standing: [Point], radius: Int) -> Bool {
   every peg in standing {
     (place.x - peg.x) * (place.x - peg.x) + (place.y - peg.y) * (place.y - peg.y) > radius * radius
+  }
+}
+
+// The place is at least two radii from the center of each peg.
+pub spec fn fits_a_peg(place: Point, standing: [Point], radius: Int) -> Bool {
+  every peg in standing {
+    (place.x - peg.x) * (place.x - peg.x) + (place.y - peg.y) * (place.y - peg.y)
+      >= 4 * radius * radius
   }
 }
 
@@ -96,7 +104,8 @@ spec fn pressing_down(machine: Machine, radius: Int) -> Machine {
 
 spec fn working_at(machine: Machine, place: Point, radius: Int) -> Machine {
   Machine {
-    ..pressing_down(machine, radius),
+    ..machine,
+    has_struck: machine.has_struck or not fits_a_peg(place, machine.standing, radius),
     has_missed: machine.has_missed or machine.is_raised or machine.head != place,
   }
 }

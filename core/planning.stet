@@ -4,7 +4,7 @@ part proofs/planning
 
 import ./frames { Command }
 import ./geometry { Point, Radius, passes_within, pegs_overlap }
-import ./machine { Machine, after_all, is_vacant }
+import ./machine { Machine, after_all, fits_a_peg }
 import ./route
 
 pub data Job {
@@ -29,7 +29,8 @@ pub fn Job.plan(self) -> List<Command> fails Overlap {
   // A travel at drilling height never passes within a peg's radius of a standing peg.
   claim if succeeds { not machine.has_dragged }
 
-  // The head never comes down, drills or sets a peg within a peg's radius of a standing peg.
+  // The head never comes down within a peg's radius of a standing peg, and never drills or sets a
+  // peg less than two radii from one.
   claim if succeeds { not machine.has_struck }
 
   // Each peg that has no hole yet gets exactly one, before it's set, and no other hole is drilled.
@@ -112,7 +113,7 @@ fn Planner.new(standing: [Point], drilled: [Point], radius: Radius) -> Planner {
 }
 
 fn Planner.drill(edit self, place: Point) {
-  proved require is_vacant(place, @standing, @radius)
+  proved require fits_a_peg(place, @standing, @radius)
 
   @go_to(place)
   @commands.push(:drill(place))
@@ -120,7 +121,7 @@ fn Planner.drill(edit self, place: Point) {
 }
 
 fn Planner.set_peg(edit self, place: Point) {
-  proved require is_vacant(place, @standing, @radius)
+  proved require fits_a_peg(place, @standing, @radius)
   proved require @holes.has(place) or @drilled_at_first.has(place)
 
   @go_to(place)
@@ -129,7 +130,7 @@ fn Planner.set_peg(edit self, place: Point) {
 }
 
 fn Planner.go_to(edit self, to: Point) {
-  proved require is_vacant(to, @standing, @radius)
+  proved require fits_a_peg(to, @standing, @radius)
   claim @head == to
 
   if @head == to { return }
