@@ -1,14 +1,7 @@
 # Notes
 
 ## Open questions
-- **May the head leave a peg that it has just set without rising?** SPEC.md says that a travel at
-  drilling height never passes within a peg's radius of a standing peg, and such a travel would
-  start right on one. We take the rule with no exception, so the head rises after every peg. To
-  leave some travels low, a job drills all of its holes first, and then sets the pegs on the way
-  back. If the real head can slide off a peg, one pass would do, with half the travel.
-- **Is the head a point?** The clearance is the peg's radius, as SPEC.md says, measured from the
-  peg's center to the head's. If the head has a width that matters, the caller has to add it to
-  `peg_radius`, which also keeps the pegs further apart.
+None.
 
 ## Rules that must always hold
 1. A frame is accepted only when its checksum matches.
@@ -25,6 +18,9 @@
 ## Other rules
 - A peg that's listed twice, or that's listed and already standing, is an overlap, and isn't skipped.
 - Pegs may touch. A travel that's exactly a radius from a peg's center is lifted.
+- The head rises after every peg, since a low travel would start right on that peg.
+- The head is a point, and its clearance is measured from the peg's center. If it has a width that
+  matters, the caller has to add that to `peg_radius`, which also keeps the pegs further apart.
 - A job raises the head before its first travel, and again when it's done, even if it has no pegs.
 - After a stop, `set_pegs` sends nothing more, so the head may be left lowered. A frame that it had
   already sent may still reach the gantry, and move it.
