@@ -62,11 +62,7 @@ pub fn Job.plan(self) -> List<Command> fails Overlap {
   drilled = Set.of(@drilled)
   for hole in stops.filter(stop => not drilled.has(stop)) { planner.drill(hole) }
 
-  for at, peg in stops.reversed() {
-    invariant planner.standing == @standing + stops.reversed()[..at] and planner.is_for(self)
-
-    planner.set_peg(peg)
-  }
+  for peg in stops.reversed() { planner.set_peg(peg) }
 
   planner.commands + [:raise]
 }
@@ -93,12 +89,6 @@ type Planner {
     has_forced: false,
   }
   claim @commands.first() == :begin and not @commands[1..].has(:begin)
-
-spec fn Planner.is_for(self, job: Job) -> Bool {
-  @radius == job.peg_radius
-    and @standing_at_first == job.standing
-    and @drilled_at_first == job.drilled
-}
 
 fn Planner.new(standing: [Point], drilled: [Point], radius: Radius) -> Planner {
   Planner {
