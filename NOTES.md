@@ -13,7 +13,15 @@ None.
 7. On a line that keeps its order, a reply to an earlier job, however late, never makes a job send a
    command, stop, or misreport a peg. The only exception is two jobs that draw the same id.
 8. However often a board is stopped and finished by `rest_of_job`, no hole is drilled again once its
-   drilling was acknowledged.
+   drilling was acknowledged. A report that's read from a record knows only the holes that the record
+   lists, so there rule 10 applies.
+9. Wherever and however often the program dies, even within an entry, finishing the board from its
+   record sets each peg exactly once and strikes none.
+10. Each death costs at most one question and one hole drilled again, and never a hole that the record
+    lists.
+11. A keeper that works changes none of the commands that a job sends.
+12. Each entry is stored before another frame is sent. A keeper that fails stops the job, nothing more
+    is sent, and the stop report is still true.
 
 ## Other rules
 - A peg that's listed twice, or that's listed and already standing, is an overlap, and isn't skipped.
@@ -28,3 +36,13 @@ None.
 - The client doesn't know the size of the bed. A peg that's out of reach stops the job when the
   gantry refuses the travel. That's before any peg is set if the job drills that peg's hole, but
   may be later for one that's in `drilled`.
+- A keeper that fails at `finished` stops the job too, with every peg placed.
+- A keeper that gives up because its task was canceled has failed, so the cause is `not_recorded`.
+- A line with a good checksum is still damaged if no job could have written it there, such as a `set`
+  with no `setting`, a `job` whose pegs overlap, or any whole line after `finished`.
+- Reading a record doesn't depend on the order in which a plan visits the pegs. The report's
+  `remaining` is in the order of the job's list.
+- The demo starts a new board only if there's no file at `--record`'s path. An empty file is a damaged
+  record, and one that can't be read is an error.
+- The demo exits with 0 for a finished record, with 1 for a damaged one or an answer other than `y` or
+  `n`, and with 2 for `--record` without `--device`. It prints progress only with `--record`.
