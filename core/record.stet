@@ -1,0 +1,77 @@
+// The entries of a job's record, and the lines that hold them. README.md has their form.
+
+import crc
+import ./geometry { Point }
+import ./planning { Job }
+
+pub type Event =
+  | job(Job)        // Nothing has been sent yet. This entry replaces any earlier record.
+  | drilled(Point)  // The gantry said that it had drilled this hole.
+  | setting(Point)  // The gantry is about to be told to set this peg.
+  | set(Point)      // It said that it had.
+  | finished        // It acknowledged the last command.
+
+// These count one job's own work, and not what was in the board before it.
+pub data Progress {
+  holes_drilled: Size = 0,
+  holes_planned: Size = 0,
+  pegs_set: Size = 0,
+  pegs_planned: Size = 0,
+}
+
+pub Progress is Shown {
+  fn text(self) -> Text {
+    holes = "{@holes_drilled} of {@holes_planned.with_noun("hole", "holes")}"
+    "{holes} and {@pegs_set} of {@pegs_planned.with_noun("peg", "pegs")}"
+  }
+}
+
+pub data Entry {
+  event: Event,
+  line: Text,          // What to store, including its newline.
+  progress: Progress,  // It includes this entry's hole or peg.
+}
+
+// Makes the entries of one job's record, in order.
+pub type RecordWriter { checksum: u32 = 0, progress: Progress = Progress {} }
+
+pub fn RecordWriter.new() -> RecordWriter { RecordWriter {} }
+
+pub fn RecordWriter.entry_for(edit self, event: Event) -> Entry {
+  match event {
+    :job(job) => @progress = progress_at_start(job)
+    :drilled(_) => @progress.holes_drilled += 1
+    :set(_) => @progress.pegs_set += 1
+    :setting(_) | :finished => {}
+  }
+
+  // The checksum covers the earlier lines too, so a line is only good in its own place.
+  text = text_of(event)
+  @checksum = crc.crc32(@checksum, text)
+  Entry { event, line: "{text} {Int(@checksum).hex(8)}\n", progress: @progress }
+}
+
+fn progress_at_start(job: Job) -> Progress {
+  drilled = Set.of(job.drilled)
+  Progress {
+    holes_planned: job.pegs.count(peg => not drilled.has(peg)),
+    pegs_planned: job.pegs.size,
+  }
+}
+
+fn text_of(event: Event) -> Text {
+  match event {
+    :job(job) => {
+      board = "standing={places_text(job.standing)} drilled={places_text(job.drilled)}"
+      "job pegs={places_text(job.pegs)} radius={job.peg_radius} {board}"
+    }
+    :drilled(hole) => "drilled {place_text(hole)}"
+    :setting(peg) => "setting {place_text(peg)}"
+    :set(peg) => "set {place_text(peg)}"
+    :finished => "finished"
+  }
+}
+
+fn places_text(places: [Point]) -> Text { places.map(place_text).join(";") }
+
+fn place_text(place: Point) -> Text { "{place.x},{place.y}" }
