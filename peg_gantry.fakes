@@ -162,3 +162,45 @@ fn FakeGantry.sweep_to(edit self, to: Point) {
     if geometry.passes_within(@head, to, peg, @peg_radius) { @struck.push_unique(peg) }
   }
 }
+
+// A keeper for tests, which holds the record in memory:
+//
+//     set_pegs(job, keeper: entry => fake.store(entry))
+pub type FakeKeeper {
+  pub readonly record: List<u8>,
+  pub readonly entries: List<Entry> = [],  // All that it was given, by any job, stored or not.
+  failure: KeeperFailure? = none,
+}
+
+pub type EntryNumber = Int where it >= 1
+
+type KeeperFailure { entry_number: Int, after_bytes: Size }
+
+// `record` is what it holds at first.
+pub fn FakeKeeper.new(record: [u8] = []) -> FakeKeeper { FakeKeeper { record } }
+
+// It fails once, at this entry, where 1 is the next that it's given. It first stores up to
+// `after_bytes` of that entry, or for a `job` entry, all of it or none.
+pub fn FakeKeeper.failing_at(take self, entry: EntryNumber, after_bytes: Size = 0) -> FakeKeeper {
+  failure = KeeperFailure { entry_number: @entries.size + entry, after_bytes }
+  FakeKeeper { ..self, failure }
+}
+
+pub fn FakeKeeper.store(edit self, entry: Entry) -> Bool {
+  @entries.push(entry)
+  if @failure is some(failure) and failure.entry_number == @entries.size {
+    @write(entry, failure.after_bytes)
+    return false
+  }
+
+  @write(entry, entry.line.size)
+  true
+}
+
+fn FakeKeeper.write(edit self, entry: Entry, max_bytes: Size) {
+  if entry.event is not :job(_) {
+    @record.extend(entry.line.bytes.first_items(max_bytes))
+  } else if max_bytes >= entry.line.size {
+    @record = copy entry.line.bytes
+  }
+}

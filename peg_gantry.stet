@@ -11,6 +11,7 @@ import ./core/frames
 import ./core/geometry
 import ./core/machine { pegs_set_by }
 import ./core/planning { has_room }
+import ./core/record { RecordWriter }
 
 must only panic explicitly
 
@@ -24,6 +25,10 @@ pub type Refusal = frames.Refusal
 pub type Kind = frames.Kind
 pub type Frame = frames.Frame
 pub type FrameReader = frames.FrameReader
+
+pub type Entry = record.Entry
+pub type Event = record.Event
+pub type Progress = record.Progress
 
 // The serial line to one gantry, which carries one job at a time.
 pub port Gantry {
@@ -69,10 +74,16 @@ pub type Tries = Int where it >= 1
 pub data Patience { reply_timeout: Duration = 2s, max_tries: Tries = 10 }
 
 // Drills the job's holes and sets its pegs. Nothing is sent if it fails with an Overlap.
-pub fn set_pegs(job: Job, patience: Patience = Patience {}) fails Overlap | Stopped
-    uses Gantry, Random, tasks {
-  claim before send_all(commands, _) { job.plan() returns planned and commands == planned }
-  claim before send_all(_, given) { given == patience }
+//
+// `keeper` stores each entry of the job's record, and returns whether it did. An entry for `:job`
+// has to replace any earlier record all at once, and the others are appended.
+pub fn set_pegs(
+  job: Job,
+  patience: Patience = Patience {},
+  keeper: fn(Entry) -> Bool = keep_nothing,
+) fails Overlap | Stopped uses Gantry, Random, tasks {
+  claim before send_all(commands, _, _, _) { job.plan() returns planned and commands == planned }
+  claim before send_all(_, given, _, _) { given == patience }
   claim send_all.calls.size <= 1
   claim if succeeds { send_all returned _ }
   claim never uses Gantry except [send_all]
@@ -80,7 +91,14 @@ pub fn set_pegs(job: Job, patience: Patience = Patience {}) fails Overlap | Stop
   claim if fails Overlap { .. } { send_all never called }
 
   // A stop is about this job, and gives the cause that ended it.
-  claim if fails Stopped(stopped) { stopped.is_about(job) and deliver failed stopped.cause }
+  claim if fails Stopped(stopped) {
+    stopped.is_about(job)
+      and if stopped.cause is :not_recorded {
+        keep returned false
+      } else {
+        deliver failed stopped.cause
+      }
+  }
 
   // A peg is placed exactly when the command to set it was acknowledged, and in doubt exactly when
   // that's the command that wasn't. The gantry was never told to set one that remains.
@@ -113,13 +131,34 @@ pub fn set_pegs(job: Job, patience: Patience = Patience {}) fails Overlap | Stop
   }
 
   plan = job.plan()
-  send_all(plan, patience) catch halt { fail report(job, plan, halt.at, halt.cause) }
+  var writer = RecordWriter.new()
+  if not keep(:job(job), edit writer, keeper) { fail report(job, plan, 0, :not_recorded) }
+
+  send_all(plan, patience, edit writer, keeper) catch halt {
+    fail report(job, plan, halt.at, halt.cause)
+  }
+
+  if not keep(:finished, edit writer, keeper) { fail report(job, plan, plan.size, :not_recorded) }
 }
 
-// Command number `at` wasn't acknowledged.
+// The keeper of a job that needs no record.
+pub fn keep_nothing(_entry: Entry) -> Bool { true }
+
+// Returns whether the event's entry was stored.
+fn keep(event: Event, edit writer: RecordWriter, keeper: fn(Entry) -> Bool) -> Bool {
+  keeper(writer.entry_for(event))
+}
+
+// The first `at` commands were acknowledged. The next was tried, unless it's the keeper that
+// failed.
 data Halt { at: Size, cause: Cause }
 
-fn send_all(commands: [Command], patience: Patience) fails Halt {
+fn send_all(
+  commands: [Command],
+  patience: Patience,
+  edit writer: RecordWriter,
+  keeper: fn(Entry) -> Bool,
+) fails Halt {
   // The commands go out in order, each only after all the earlier ones were acknowledged.
   claim before deliver(sequence, command, _, _, _) {
     sequence == deliver.calls.size and commands.get(sequence) == command and deliver never failed
@@ -132,14 +171,22 @@ fn send_all(commands: [Command], patience: Patience) fails Halt {
   }
 
   claim before deliver(_, _, _, _, given) { given == patience }
-  claim succeeds == deliver never failed
+  claim succeeds == (deliver never failed and keep never returned false)
   claim if succeeds { deliver.calls.size == commands.size }
-  claim if fails Halt { at, .. } { at < commands.size and deliver.calls.size == at + 1 }
   claim if fails Halt { at, cause } {
-    deliver failed cause and every command: Command {
+    commands_tried(at, cause) <= commands.size and deliver.calls.size == commands_tried(at, cause)
+  }
+
+  claim if fails Halt { cause, .. } {
+    if cause is :not_recorded { keep returned false } else { deliver failed cause }
+  }
+
+  claim if fails Halt { at, cause } {
+    every command: Command {
       deliver(command: command) returned _ == commands[..at].has(command)
-        and deliver(command: command) failed _ == (commands[at] == command)
-        and deliver(command: command) called == commands[..at + 1].has(command)
+        and deliver(command: command) failed _
+          == (cause != :not_recorded and commands[at] == command)
+        and deliver(command: command) called == commands[..commands_tried(at, cause)].has(command)
     }
   }
 
@@ -152,9 +199,26 @@ fn send_all(commands: [Command], patience: Patience) fails Halt {
   for at, command in commands {
     sequence = u32.of(at) else panic("a plan has fewer than 2^32 commands")
     job_id = if command is :begin { new_job_id() } else { 0 }
+    if command is :set_peg(peg) and not keep(:setting(peg), edit writer, keeper) {
+      fail Halt { at, cause: :not_recorded }
+    }
+
     deliver(sequence, command, job_id, edit reader, patience) catch cause {
       fail Halt { at, cause }
     }
+
+    if event_after(command) is some(event) and not keep(event, edit writer, keeper) {
+      fail Halt { at: at + 1, cause: :not_recorded }
+    }
+  }
+}
+
+// What goes in the record once this command is acknowledged.
+fn event_after(command: Command) -> Event? {
+  match command {
+    :drill(hole) => :drilled(hole)
+    :set_peg(peg) => :set(peg)
+    :begin | :raise | :lower | :travel(_) => none
   }
 }
 

@@ -159,18 +159,24 @@ test "a line that closes stops the job" {
   expect Gantry.write.calls.size == 1
 }
 
+// Sends commands that needn't be any job's plan.
+fn send(commands: [Command]) {
+  var writer = RecordWriter.new()
+  send_all(commands, Patience {}, edit writer, keep_nothing)
+}
+
 // The other tests would pass on a fake that noticed nothing.
 test "the fake reports a head that's dragged or lowered onto a peg" {
   careless: List<Command> =
     each([:begin, :travel(left), :travel(right)], [:begin, :raise, :travel(middle), :lower])
 
-  send_all(careless, Patience {})
+  send(careless)
   expect Gantry.struck == [middle]
 }
 
 test "the fake reports a peg that it has just set, and then drills or sets another on" {
   blow = each(Command.drill(left), Command.set_peg(left))
-  send_all([:begin, :travel(left), :drill(left), :set_peg(left), blow], Patience {})
+  send([:begin, :travel(left), :drill(left), :set_peg(left), blow])
   expect Gantry.struck == [left]
 }
 
@@ -183,23 +189,19 @@ test "the fake reports a neighbor that a new peg overlaps, but not one that it j
 }
 
 test "the fake reports a peg that's set where it drilled no hole" {
-  send_all(
-    [:begin, :travel(left), :drill(left), :travel(at(0, 0)), :set_peg(at(0, 0))],
-    Patience {},
-  )
-
+  send([:begin, :travel(left), :drill(left), :travel(at(0, 0)), :set_peg(at(0, 0))])
   expect Gantry.forced == [at(0, 0)] and Gantry.standing == [middle, at(0, 0)]
 }
 
 test "the fake refuses to work where its head isn't" {
   careless: List<Command> =
     each([:begin, :drill(left)], [:begin, :raise, :travel(left), :set_peg(left)])
-  expect send_all(careless, Patience {}) fails Halt { cause: :refused(:out_of_position), .. }
+  expect send(careless) fails Halt { cause: :refused(:out_of_position), .. }
 }
 
 test "the fake refuses a frame that's neither the next nor a resend" {
   (sequence, command) = each((u32(2), Command.raise), (u32(0), Command.raise))
-  send_all([:begin], Patience {})
+  send([:begin])
   _ = Gantry.write(request(sequence, command))
   expect Gantry.read() == :received(reply(:refused(:out_of_sequence), sequence, command))
 }
@@ -314,7 +316,7 @@ test "the fake reports just the pegs that its lowered head has hit, whatever it'
   }
 
   var gantry = FakeGantry.new(radius, [at(60, 0)])
-  with Gantry = edit gantry { send_all(commands, Patience {}) }
+  with Gantry = edit gantry { send(commands) }
   expect gantry.struck.sorted() == hit.keys().sorted()
 }
 

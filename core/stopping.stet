@@ -2,7 +2,7 @@
 
 part of peg_gantry
 
-pub type Cause = refused(Refusal) | no_reply | disconnected | canceled
+pub type Cause = refused(Refusal) | no_reply | disconnected | canceled | not_recorded
 
 pub type Stopped {
   pub readonly cause: Cause,
@@ -27,26 +27,35 @@ spec fn Stopped.is_about(self, job: Job) -> Bool { @job == job }
 
 spec fn Stopped.has_drilled(self, hole: Point) -> Bool { @drilled.has(hole) }
 
-// The report for a job whose command number `at` is the first that wasn't acknowledged.
+// A keeper stops a job between two commands. Any other cause stops it at one that it has tried.
+fn commands_tried(acknowledged: Size, cause: Cause) -> Int {
+  if cause is :not_recorded { acknowledged } else { acknowledged + 1 }
+}
+
+// The report for a job that stopped once its first `at` commands were acknowledged.
 fn report(job: Job, commands: [Command], at: Size, cause: Cause) -> Stopped {
-  require at < commands.size
+  require commands_tried(at, cause) <= commands.size
   proved require has_room(job) and is_permutation(pegs_set_by(commands), job.pegs)
   claim result.cause == cause and result.is_about(job)
   claim result.placed == pegs_set_by(commands[..at])
-  claim as_list(result.in_doubt) == pegs_set_by([commands[at]])
-  claim result.remaining == pegs_set_by(commands[at + 1..])
-  claim every peg in result.remaining { not commands[..at + 1].has(:set_peg(peg)) }
+  claim as_list(result.in_doubt) == pegs_set_by(commands[at..commands_tried(at, cause)])
+  claim result.remaining == pegs_set_by(commands[commands_tried(at, cause)..])
+  claim every peg in result.remaining {
+    not commands[..commands_tried(at, cause)].has(:set_peg(peg))
+  }
+
   claim every hole: Point { result.drilled.has(hole) == commands[..at].has(:drill(hole)) }
 
+  tried = commands_tried(at, cause)
   proof picks_pegs(commands[..at])
-  proof picks_pegs(commands[at + 1..])
-  proof pegs_split_at(commands, at)
+  proof picks_pegs(commands[tried..])
+  proof pegs_split_at(commands, at, tried)
   proof planning.no_peg_is_listed_twice(job)
   Stopped {
     cause,
     placed: commands[..at].filter_map(peg_set_by),
-    in_doubt: peg_set_by(commands[at]),
-    remaining: commands[at + 1..].filter_map(peg_set_by),
+    in_doubt: if tried > at { peg_set_by(commands[at]) } else { none },
+    remaining: commands[tried..].filter_map(peg_set_by),
     drilled: commands[..at].filter_map(hole_drilled_by),
     job,
   }
@@ -119,11 +128,12 @@ fn ask<E>(is_standing: fn(Point) -> Bool fails E, peg: Point) -> Bool fails E { 
 // Returns once the gantry has dealt with all that was sent before. It takes its frames in order, so
 // any reply to a new one shows that, and `:begin` is one that moves nothing.
 fn catch_up(patience: Patience) fails Cause {
-  claim before send_all(commands, _) { commands == [:begin] }
+  claim before send_all(commands, _, _, _) { commands == [:begin] }
   claim succeeds == (deliver returned _ or deliver failed :refused(_))
   claim never uses Gantry except [send_all]
 
-  send_all([:begin], patience) catch halt {
+  var writer = RecordWriter.new()
+  send_all([:begin], patience, edit writer, keep_nothing) catch halt {
     if halt.cause is not :refused(_) { fail halt.cause }
   }
 }
@@ -143,4 +153,5 @@ table describe(cause: Cause) -> Str {
   :no_reply                  => "the gantry stopped replying"
   :disconnected              => "the line to the gantry closed"
   :canceled                  => "the job was canceled"
+  :not_recorded              => "the record couldn't be kept"
 }

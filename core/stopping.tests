@@ -7,6 +7,7 @@ test "a stop's message gives its cause" {
     (Cause.no_reply, "the gantry stopped replying"),
     (Cause.disconnected, "the line to the gantry closed"),
     (Cause.canceled, "the job was canceled"),
+    (Cause.not_recorded, "the record couldn't be kept"),
   )
 
   job = Job { pegs: [Point { x: 100, y: 100 }], peg_radius: 20 }

@@ -6,8 +6,8 @@ proof fn picks_pegs(commands: [Command]) {
   claim commands.filter_map(peg_set_by) == pegs_set_by(commands)
 }
 
-proof fn pegs_split_at(commands: [Command], at: Int) {
-  require 0 <= at < commands.size
+proof fn pegs_split_at(commands: [Command], at: Int, end: Int) {
+  require 0 <= at <= end <= commands.size
   claim pegs_set_by(commands)
-    == pegs_set_by(commands[..at]) + pegs_set_by([commands[at]]) + pegs_set_by(commands[at + 1..])
+    == pegs_set_by(commands[..at]) + pegs_set_by(commands[at..end]) + pegs_set_by(commands[end..])
 }
