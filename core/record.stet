@@ -1,7 +1,7 @@
 // The entries of a job's record, and the lines that hold them. README.md has their form.
 
 import crc
-import ./geometry { Point }
+import ./geometry { Point, Radius }
 import ./planning { Job }
 
 pub type Event =
@@ -75,3 +75,54 @@ fn text_of(event: Event) -> Text {
 fn places_text(places: [Point]) -> Text { places.map(place_text).join(";") }
 
 fn place_text(place: Point) -> Text { "{place.x},{place.y}" }
+
+// Returns each line's event, or none for a line that isn't as it would have been written after
+// those before it. A last line that lacks its newline is left out.
+pub fn events_in(bytes: [u8]) -> List<Event?> {
+  var writer = RecordWriter.new(), events = List<Event?>(), rest = bytes[..]
+  while rest.find('\n') is some(end) {
+    line = rest[..end + 1]
+    rest = rest[end + 1..]
+
+    // Writing the line again checks its checksum, and all else that parsing it passed over.
+    if parse_event(line) is some(event) and writer.entry_for(event).line.bytes == line {
+      events.push(event)
+    } else {
+      events.push(none)
+    }
+  }
+
+  events
+}
+
+fn parse_event(line: [u8]) -> Event? {
+  match (try line.utf8()).split(' ').list() {
+    ["job", pegs, radius, standing, drilled, _] => :job(Job {
+      pegs: try parse_places(try pegs.strip_prefix("pegs=")),
+      peg_radius: try Radius.of(try parse_length(try radius.strip_prefix("radius="))),
+      standing: try parse_places(try standing.strip_prefix("standing=")),
+      drilled: try parse_places(try drilled.strip_prefix("drilled=")),
+    })
+    ["drilled", hole, _] => :drilled(try parse_place(hole))
+    ["setting", peg, _] => :setting(try parse_place(peg))
+    ["set", peg, _] => :set(try parse_place(peg))
+    ["finished", _] => :finished
+    else => none
+  }
+}
+
+fn parse_places(text: Str) -> List<Point>? {
+  var places = List<Point>()
+  if text.is_empty() { return places }
+
+  for place in text.split(';') { places.push(try parse_place(place)) }
+
+  places
+}
+
+fn parse_place(text: Str) -> Point? {
+  (x, y) = text.cut(',')
+  Point { x: try parse_length(x), y: try parse_length(try y) }
+}
+
+fn parse_length(text: Str) -> u16? { u16.of(try text.to_int()) }

@@ -50,3 +50,31 @@ test "progress counts the job's own holes and pegs, up to and including each ent
     "1 of 1 hole and 2 of 2 pegs",
   ]
 }
+
+test "the sample reads back" {
+  expect events_in(sample_record) == sample_events.map(event => some(event))
+}
+
+test "any events read back as they were written" (events: List<Event>) {
+  expect events_in(record_of(events)) == events.map(event => some(event))
+}
+
+test "a record that's cut anywhere has the events of its whole lines" {
+  for size in 0..=sample_record.size {
+    kept = sample_record.bytes[..size]
+    whole_lines = kept.count(byte => byte == '\n')
+    expect events_in(kept) == sample_events[..whole_lines].map(event => some(event))
+  }
+}
+
+// The last newline is left alone, since a line without it counts as cut short.
+test "any bit that's flipped spoils its own line, and none before it" {
+  for position in 0..sample_record.size - 1 {
+    line = sample_record.bytes[..position].count(byte => byte == '\n')
+    for bit in 0..8 {
+      var bytes = copy sample_record.bytes
+      bytes[position] ^= u8(1 << bit)
+      expect events_in(bytes).find_where(event => event is none) == line
+    }
+  }
+}
