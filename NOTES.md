@@ -38,8 +38,8 @@ None.
   may be later for one that's in `drilled`.
 - A keeper that fails at `finished` stops the job too, with every peg placed.
 - A keeper that gives up because its task was canceled has failed, so the cause is `not_recorded`.
-- A line with a good checksum is still damaged if no job could have written it there, such as a `set`
-  with no `setting`, a `job` whose pegs overlap, or any whole line after `finished`.
+- A line with a good checksum is still damaged if it contradicts those before it, such as a `set` with
+  no `setting`, or any whole line after `finished`. So is a `job` whose pegs overlap.
 - Reading a record doesn't depend on the order in which a plan visits the pegs. The report's
   `remaining` is in the order of the job's list.
 - The demo starts a new board only if there's no file at `--record`'s path. An empty file is a damaged

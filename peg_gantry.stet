@@ -2,7 +2,7 @@
 
 pub module
 
-part core/stopping, core/proofs/stopping
+part core/reading, core/stopping, core/proofs/stopping
 
 import clock { random_id }
 import net

@@ -53,7 +53,7 @@ pub fn Job.plan(self) -> List<Command> fails Overlap {
   // A job is refused exactly when a new peg would overlap another peg.
   claim succeeds == has_room(self)
 
-  @check_room()
+  check_room(self)
 
   stops = route.nearest_first(@pegs)
   proof room_in_any_order(self, stops.reversed())
@@ -149,12 +149,12 @@ pub spec fn has_room(job: Job) -> Bool {
   }
 }
 
-fn Job.check_room(self) fails Overlap {
-  claim succeeds == has_room(self)
+pub fn check_room(job: Job) fails Overlap {
+  claim succeeds == has_room(job)
 
-  var placed = copy @standing
-  for peg in @pegs {
-    if placed.first_where(other => pegs_overlap(peg, other, @peg_radius)) is some(other) {
+  var placed = copy job.standing
+  for peg in job.pegs {
+    if placed.first_where(other => pegs_overlap(peg, other, job.peg_radius)) is some(other) {
       fail Overlap { peg, other }
     }
 

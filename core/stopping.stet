@@ -2,7 +2,13 @@
 
 part of peg_gantry
 
-pub type Cause = refused(Refusal) | no_reply | disconnected | canceled | not_recorded
+pub type Cause =
+  | refused(Refusal)
+  | no_reply
+  | disconnected
+  | canceled
+  | not_recorded  // The keeper failed.
+  | interrupted   // The report was read from a record, which doesn't say what stopped the job.
 
 pub type Stopped {
   pub readonly cause: Cause,
@@ -154,4 +160,5 @@ table describe(cause: Cause) -> Str {
   :disconnected              => "the line to the gantry closed"
   :canceled                  => "the job was canceled"
   :not_recorded              => "the record couldn't be kept"
+  :interrupted               => "the job was interrupted"
 }

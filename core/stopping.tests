@@ -8,6 +8,7 @@ test "a stop's message gives its cause" {
     (Cause.disconnected, "the line to the gantry closed"),
     (Cause.canceled, "the job was canceled"),
     (Cause.not_recorded, "the record couldn't be kept"),
+    (Cause.interrupted, "the job was interrupted"),
   )
 
   job = Job { pegs: [Point { x: 100, y: 100 }], peg_radius: 20 }
