@@ -21,8 +21,8 @@ pub data Progress {
 
 pub Progress is Shown {
   fn text(self) -> Text {
-    holes = "{@holes_drilled} of {@holes_planned.with_noun("hole", "holes")}"
-    "{holes} and {@pegs_set} of {@pegs_planned.with_noun("peg", "pegs")}"
+    holes = "{@holes_drilled.with_commas()} of {@holes_planned.with_noun("hole", "holes")}"
+    "{holes} and {@pegs_set.with_commas()} of {@pegs_planned.with_noun("peg", "pegs")}"
   }
 }
 

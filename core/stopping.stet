@@ -147,7 +147,8 @@ fn catch_up(patience: Patience) fails Cause {
 pub Stopped is Shown {
   fn text(self) -> Text {
     doubt = if @in_doubt is some(peg) { ", and the one at {peg} may or may not be" } else { "" }
-    "{describe(@cause)}, with {@placed.size} of {@job.pegs.size.with_noun("peg", "pegs")} set{doubt}"
+    pegs = "{@placed.size.with_commas()} of {@job.pegs.size.with_noun("peg", "pegs")}"
+    "{describe(@cause)}, with {pegs} set{doubt}"
   }
 }
 
