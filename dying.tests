@@ -1,0 +1,142 @@
+// Programs that die at any moment, and leave only the record, the board and what's on the line.
+
+import ./peg_gantry {
+  Cell, FakeGantry, FakeKeeper, Gantry, Job, Point, Stopped, crowded_job, read_record, reply_from,
+  set_pegs,
+}
+import ./recording { three_pegs }
+
+// A run has few enough steps that a board takes several.
+type Step = Int where 1 <= it <= 24
+type Percent = Int where 0 <= it <= 100
+type Period = Int where 2 <= it <= 6
+
+type Death =
+  | in_entry(number: Step, stored: Percent)
+  | at_frame(number: Step, is_late: Bool)  // A late one reaches the gantry just before the next.
+
+// A line to the fake, which a program can't use once it has died.
+type Line {
+  gantry: FakeGantry,
+  loses_every: Period?,  // With 3, every third reply is lost.
+  on_the_way: List<u8>? = none,
+  unread: List<u8> = [],
+
+  // These are about the current run alone.
+  death: Death? = none,
+  frames: Size = 0,
+  is_dead: Bool = false,
+}
+
+Line is Gantry {
+  fn write(edit self, bytes: [u8]) -> Gantry.write {
+    if @is_dead { return :closed }
+    if @on_the_way.take() is some(late) { @deliver(late) }
+
+    @frames += 1
+    @is_dead = @death is some(:at_frame(number, _)) and number == @frames
+    if @is_dead and @death is some(:at_frame(_, true)) {
+      @on_the_way = copy bytes
+    } else {
+      @deliver(bytes)
+    }
+
+    :sent
+  }
+
+  fn read(edit self) -> Gantry.read {
+    if @is_dead { return :closed }
+    if @unread.is_empty() { return :timed_out }
+    :received(replace(edit @unread, []))
+  }
+}
+
+fn Line.deliver(edit self, request: [u8]) {
+  reply = reply_from(edit @gantry, request)
+  if @loses_every is some(period) and @frames % period == 0 { return }
+  @unread.append(reply.encode())
+}
+
+// One run of a program, which starts the job if there's no record yet. Returns how many questions
+// it asked.
+fn run(edit line: Line, edit keeper: FakeKeeper, first_job: Job, death: Death?) -> Int {
+  line = Line { ..line, death, frames: 0, is_dead: false }
+  keeper = FakeKeeper.new(keeper.record)
+  var questions = 0
+  with Gantry = edit line {
+    job = match read_record(keeper.record) {
+      _ if keeper.record.is_empty() => first_job
+      :finished => return 0
+      :damaged(number) => panic("a death damaged line {number}")
+      :interrupted(stopped) => stopped.rest_of_job(peg => {
+        questions += 1
+        Gantry.gantry.standing.has(peg)
+      }) catch Stopped(_) {
+        return questions
+      }
+    }
+
+    set_pegs(job, keeper: entry => {
+      if death is some(:in_entry(number, stored)) and number == keeper.entries.size + 1 {
+        keeper = keeper.failing_at(1, after_bytes: entry.line.size * stored / 100)
+      }
+
+      keeper.store(entry)
+    }) catch Stopped(_) {}
+  }
+
+  questions
+}
+
+// The holes that have a whole line in the record. This doesn't trust the package's reader.
+fn holes_listed(job: Job, record: [u8]) -> List<Point> {
+  (whole_lines, _) = record.cut_last('\n')
+  job.pegs.filter(peg => whole_lines.contains("\ndrilled {peg.x},{peg.y} "))
+}
+
+fn expect_to_finish(job: Job, deaths: [Death], loses_every: Period? = none) {
+  var line = Line { gantry: FakeGantry.new(job.peg_radius, job.standing, job.drilled), loses_every }
+  var keeper = FakeKeeper.new(), listed = copy job.drilled
+  for earlier_deaths in 0..=deaths.size {
+    holes_before = line.gantry.holes.size
+    questions = run(edit line, edit keeper, job, deaths.get(earlier_deaths))
+    expect questions <= min(earlier_deaths, 1)
+    expect line.gantry.holes[holes_before..].all(hole => not listed.has(hole))
+    expect line.gantry.holes.size - Set.of(line.gantry.holes).size <= earlier_deaths
+    listed.append(holes_listed(job, keeper.record))
+  }
+
+  expect read_record(keeper.record) == :finished
+  expect line.gantry.standing.sorted() == (job.standing + job.pegs).sorted()
+  expect line.gantry.struck.is_empty() and line.gantry.forced.is_empty()
+}
+
+fn deaths_of_three_pegs() -> List<Death> {
+  var deaths = List<Death>()
+  for number in 1..=11 {
+    for stored in [0, 99, 100] { deaths.push(:in_entry(number, stored)) }
+  }
+
+  for number in 1..=three_pegs.plan().size {
+    for is_late in [false, true] { deaths.push(:at_frame(number, is_late)) }
+  }
+
+  deaths
+}
+
+test "a board is finished from its record after any two deaths" {
+  set_time_limit(120s)
+  deaths = deaths_of_three_pegs()
+  first = each(deaths)
+  for second in deaths { expect_to_finish(three_pegs, [first, second]) }
+}
+
+test "a board is finished from its record however often the program dies, on a bad line too" (
+  cells: List<(Cell, Cell, Bool)>,
+  holes: Cell,
+  deaths: List<Death>,
+  loses_every: Period?,
+) {
+  job = crowded_job(cells)
+  expect_to_finish(Job { ..job, drilled: job.pegs.first_items(holes) }, deaths, loses_every)
+}
