@@ -1,0 +1,63 @@
+import peg_gantry { FakeGantry, FakeKeeper, Gantry, Job, Point }
+import system { FakeDisk }
+
+with Fs, Disk, FileInfo, FileControl = FakeDisk.new()
+
+// The standing pegs make the first line so long that the second lies across two of the disk's
+// blocks.
+fn entries() -> List<Entry> {
+  standing = List.filled_by(44, i => Point { x: u16(2000 + 100 * i), y: 1000 })
+  job = Job { pegs: [Point { x: 1000, y: 1000 }], peg_radius: 15, standing }
+  var keeper = FakeKeeper.new()
+  with Gantry = FakeGantry.new(15) {
+    peg_gantry.set_pegs(job, keeper: entry => keeper.store(entry))
+  }
+
+  keeper.entries
+}
+
+// What the record says once the first `count` entries are stored.
+fn reading_after(all: [Entry], count: Size) -> Reading? {
+  if count == 0 { return none }
+  peg_gantry.read_record(all[..count].map(entry => entry.line).join(""))
+}
+
+test "a job's first entry replaces the file, and the others are appended" {
+  Fs.files["record"] = copy "an earlier record\n".bytes
+  all = entries()
+  for entry in all { store("record", entry) }
+
+  expect io.read_text("record") == all.map(entry => entry.line).join("")
+  expect read("record") == :finished
+}
+
+test "only a missing file is no record" {
+  expect read("record") is none
+
+  Fs.files["record"] = []
+  expect read("record") == :damaged(1)
+
+  Fs.denied = ["record"]
+  expect read("record") fails io.Error { reason: :denied, .. }
+}
+
+test "an entry isn't stored if the record has gone" {
+  expect store("record", entries()[1]) fails io.Error { reason: :missing, .. }
+}
+
+test "a power cut loses no entry that was stored, and never damages the record" {
+  all = entries()
+  expect all[0].line.size < 512 < all[0].line.size + all[1].line.size
+
+  Disk.power_loss_after = each(0..4 * all.size + 4)
+  var stored = 0
+  for entry in all {
+    store("record", entry) catch _ { break }
+    stored += 1
+  }
+
+  Disk.restart(each(0..80))
+  found = read("record")
+  expect found == reading_after(all, stored)
+    or found == reading_after(all, min(stored + 1, all.size))
+}
