@@ -1,16 +1,20 @@
 // Sets a ring of pegs for string art.
 
 import cli
+import error
 import exec
 import io
 import math { tau }
-import peg_gantry { Gantry, Job, Point, SerialLine }
+import peg_gantry { Entry, Gantry, Job, Patience, Point, SerialLine, Stopped }
+import system
+import ./record_file
 
 // Sets a ring of pegs that's 400 mm across. With no device, it only prints the commands.
 data Options {
   pegs: PegCount = 12,           // how many pegs the ring has
   device: cli.File?,             // the gantry's serial device, which has to be in raw mode
   reply_timeout: Duration = 2s,  // how long to wait before a resend
+  record: cli.File?,             // where to keep the job's record. An unfinished one is finished
 }
 
 Options is cli.Cli
@@ -38,10 +42,30 @@ fn coordinate(exact: F64) -> u16 {
 
 fn main() -> u8 {
   options = cli.read<Options>("ring") catch e { return cli.report(e) }
-  job = ring(options.pegs)
   file = options.device else {
-    for command in job.plan() { Console.print("{command}") }
+    if options.record is not none {
+      return cli.report(cli.invalid("ring", "--record needs --device"))
+    }
+
+    for command in ring(options.pegs).plan() { Console.print("{command}") }
     return 0
+  }
+
+  // This comes before the device is opened, so that a board that needs no work leaves it alone.
+  var unfinished: Stopped? = none
+  if options.record is some(record) and record_file.read(record.path()) is some(reading) {
+    match take reading {
+      :finished => {
+        Console.print("the board is finished")
+        return 0
+      }
+      :damaged(line) => fail error.other("the record is damaged at line {line}")
+      :interrupted(stopped) => {
+        // The report isn't printed, since it's too early to look at a peg that's in doubt.
+        Console.print("going on with the board in the record")
+        unfinished = stopped
+      }
+    }
   }
 
   device = match Exec.open_stream(file.path(), :both) {
@@ -49,10 +73,40 @@ fn main() -> u8 {
     :failed(reason) => fail io.error(file.path(), reason)
   }
 
+  patience = Patience { reply_timeout: options.reply_timeout }
   with Gantry = SerialLine.new(device) {
-    peg_gantry.set_pegs(job, peg_gantry.Patience { reply_timeout: options.reply_timeout })
+    job = if unfinished is some(stopped) {
+      stopped.rest_of_job(ask_if_standing, patience)
+    } else {
+      ring(options.pegs)
+    }
+
+    peg_gantry.set_pegs(job, patience, entry => {
+      record = options.record else return true
+      keep(record.path(), entry)
+    })
+
+    Console.print("set {job.pegs.size.with_noun("peg", "pegs")}")
   }
 
-  Console.print("set {job.pegs.size.with_noun("peg", "pegs")}")
   0
+}
+
+fn keep(path: Path, entry: Entry) -> Bool {
+  record_file.store(path, entry) catch e {
+    Log.line("{e}")
+    return false
+  }
+
+  if entry.event is :drilled(_) | :set(_) { Console.print("{entry.progress}") }
+  true
+}
+
+fn ask_if_standing(peg: Point) -> Bool {
+  Console.print("is the peg at {peg} standing? (y/n)")
+  match io.read_stdin_line(system.no_limit)?.utf8_lossy() else "" {
+    "y" => true
+    "n" => false
+    else => fail error.other("the answer has to be y or n")
+  }
 }

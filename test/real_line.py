@@ -2,6 +2,7 @@
 """Runs the demo over a pseudo-terminal, against a gantry written from README.md's protocol."""
 
 import os
+import pathlib
 import select
 import struct
 import subprocess
@@ -21,16 +22,17 @@ def encode(kind, sequence, opcode, x, y):
 class Gantry:
     """It keeps its line, its board and its last request from one job to the next."""
 
-    def __init__(self, jam_after=None, unplug_after=None):
-        self.jam_after, self.unplug_after = jam_after, unplug_after
+    def __init__(self, jam_after=None, unplug_after=None, kill_after=None):
+        self.jam_after, self.unplug_after, self.kill_after = jam_after, unplug_after, kill_after
         self.line, self.device = os.openpty()
         tty.setraw(self.device)
         self.last_request = self.last_reply = self.next_sequence = self.head = None
         self.is_raised, self.holes, self.standing = False, [], []
-        self.job_ids = set()
+        self.job_ids, self.frame_count = set(), 0
         self.late_replies = b""  # These go out just before the next reply.
 
     def reply_to(self, frame):
+        self.frame_count += 1
         _, _, sequence, opcode, x, y = BODY.unpack(frame[:11])
         assert frame == encode(0, sequence, opcode, x, y)
         if frame == self.last_request and opcode != b"B":
@@ -62,11 +64,18 @@ class Gantry:
             (self.holes if opcode == b"D" else self.standing).append(place)
 
 
-def run(demo, gantry, pegs):
+def run(demo, gantry, pegs, record=None, answer=""):
     """Returns the demo's exit code, and what it printed."""
     device = os.ttyname(gantry.device)
     command = [demo, "--pegs", str(pegs), "--device", device, "--reply-timeout", "200ms"]
-    client = subprocess.Popen(command, stdout=subprocess.PIPE, stderr=subprocess.STDOUT, text=True)
+    command += ["--record", record] if record else []
+    typed, keyboard = os.pipe()
+    os.write(keyboard, answer.encode())
+    os.close(keyboard)
+    client = subprocess.Popen(
+        command, stdin=typed, stdout=subprocess.PIPE, stderr=subprocess.STDOUT, text=True
+    )
+    os.close(typed)
     pending = b""
     try:
         while client.poll() is None:
@@ -80,7 +89,13 @@ def run(demo, gantry, pegs):
                 os.close(gantry.line)
                 break
 
-            os.write(gantry.line, gantry.late_replies + gantry.reply_to(frame))
+            reply = gantry.reply_to(frame)
+            if len(gantry.standing) == gantry.kill_after:
+                gantry.kill_after = None
+                client.kill()
+                break
+
+            os.write(gantry.line, gantry.late_replies + reply)
             gantry.late_replies = b""
 
         output = client.communicate(timeout=30)[0]
@@ -88,6 +103,70 @@ def run(demo, gantry, pegs):
         client.kill()
 
     return client.returncode, output
+
+
+def kill_at_fifth_peg(demo, record):
+    """Returns a gantry that has set five of twelve pegs, and hasn't acknowledged the last."""
+    gantry = Gantry(kill_after=5)
+    code, output = run(demo, gantry, 12, record)
+    assert code == -9 and len(gantry.standing) == 5, output
+    assert output.splitlines() == (
+        [f"{holes} of 12 holes and 0 of 12 pegs" for holes in range(1, 13)]
+        + [f"12 of 12 holes and {pegs} of 12 pegs" for pegs in range(1, 5)]
+    ), output
+    return gantry
+
+
+def run_in_vain(demo, gantry, record):
+    """The same as `run`, for a run that has to send nothing and leave the record alone."""
+    before = gantry.frame_count, record.read_bytes()
+    result = run(demo, gantry, 12, record)
+    assert not select.select([gantry.line], [], [], 0)[0]
+    assert (gantry.frame_count, record.read_bytes()) == before
+    return result
+
+
+def check_records(demo, folder):
+    record = pathlib.Path(folder, "standing")
+    gantry = kill_at_fifth_peg(demo, record)
+    question = "is the peg at (%d, %d) standing? (y/n)" % gantry.standing[4]
+
+    # Any answer but y or n stops it, with only B sent.
+    for answer in ["", "\n", "yes\n", "Y\n"]:
+        before = record.read_bytes()
+        code, output = run(demo, gantry, 12, record, answer)
+        assert code == 1 and question in output and "has to be y or n" in output, output
+        assert gantry.last_request[6:7] == b"B" and record.read_bytes() == before
+
+    code, output = run(demo, gantry, 12, record, "y\n")
+    assert code == 0 and output.splitlines()[1:] == (
+        [question] + [f"0 of 0 holes and {pegs} of 7 pegs" for pegs in range(1, 8)] + ["set 7 pegs"]
+    ), output
+    assert len(gantry.holes) == 12 and sorted(gantry.standing) == sorted(gantry.holes)
+
+    assert run_in_vain(demo, gantry, record) == (0, "the board is finished\n")
+
+    lines = record.read_bytes().splitlines(keepends=True)
+    for damaged, number in [(lines[:2] + lines[3:], 3), ([], 1)]:
+        record.write_bytes(b"".join(damaged))
+        code, output = run_in_vain(demo, gantry, record)
+        assert code == 1 and f"the record is damaged at line {number}" in output, output
+
+    # The fifth peg fell out, and --pegs names a ring that's too crowded to set.
+    record = pathlib.Path(folder, "fallen")
+    gantry = kill_at_fifth_peg(demo, record)
+    gantry.standing.pop()
+    code, output = run(demo, gantry, 500, record, "n\n")
+    assert code == 0 and output.endswith("set 8 pegs\n"), output
+    assert len(gantry.holes) == 12 and sorted(gantry.standing) == sorted(gantry.holes)
+
+    gantry = Gantry()
+    code, output = run(demo, gantry, 12, pathlib.Path(folder, "missing", "record"))
+    assert code == 1 and "the record couldn't be kept, with 0 of 12 pegs set" in output, output
+    assert gantry.frame_count == 0
+
+    lone = subprocess.run([demo, "--record", record], capture_output=True, text=True)
+    assert (lone.returncode, lone.stdout) == (2, "") and "needs --device" in lone.stderr, lone
 
 
 with tempfile.TemporaryDirectory() as folder:
@@ -122,3 +201,5 @@ with tempfile.TemporaryDirectory() as folder:
 
     # Each run of the program drew its own id.
     assert len(gantry.job_ids) == 2 and bytes(4) not in gantry.job_ids
+
+    check_records(demo, folder)
