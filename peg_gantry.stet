@@ -88,7 +88,7 @@ pub fn set_pegs(
   claim if succeeds { send_all returned _ }
   claim never uses Gantry except [send_all]
   claim fails Overlap { .. } == not has_room(job)
-  claim if fails Overlap { .. } { send_all never called }
+  claim if fails Overlap { .. } { send_all never called and keep never called }
 
   // A stop is about this job, and gives the cause that ended it.
   claim if fails Stopped(stopped) {
@@ -130,6 +130,17 @@ pub fn set_pegs(
     not (command is :drill(hole) and job.drilled.has(hole))
   }
 
+  // The record starts with this job, before anything is sent, and ends once all was acknowledged.
+  claim before keep(event, _, _) { (event is :job(_)) == keep never called }
+  claim before keep(event, _, _) { event is not :job(_) or event == :job(job) }
+  claim before keep(event, _, _) { event is not :finished or send_all returned _ }
+  claim before deliver(_, _, _, _, _) { was_kept(:job(job)) }
+  claim if succeeds { was_kept(:finished) }
+
+  // A keeper that fails stops the job, and is the reason that's given.
+  claim before deliver(_, _, _, _, _) { keep never returned false }
+  claim fails Stopped { cause: :not_recorded, .. } == keep returned false
+
   plan = job.plan()
   var writer = RecordWriter.new()
   if not keep(:job(job), edit writer, keeper) { fail report(job, plan, 0, :not_recorded) }
@@ -148,6 +159,8 @@ pub fn keep_nothing(_entry: Entry) -> Bool { true }
 fn keep(event: Event, edit writer: RecordWriter, keeper: fn(Entry) -> Bool) -> Bool {
   keeper(writer.entry_for(event))
 }
+
+spec fn was_kept(event: Event) -> Bool { keep(event: event) returned true }
 
 // The first `at` commands were acknowledged. The next was tried, unless it's the keeper that
 // failed.
@@ -177,9 +190,14 @@ fn send_all(
     commands_tried(at, cause) <= commands.size and deliver.calls.size == commands_tried(at, cause)
   }
 
-  claim if fails Halt { cause, .. } {
-    if cause is :not_recorded { keep returned false } else { deliver failed cause }
+  claim if succeeds {
+    every command: Command {
+      deliver(command: command) returned _ == commands.has(command)
+    }
   }
+
+  claim fails Halt { cause: :not_recorded, .. } == keep returned false
+  claim if fails Halt { cause, .. } { cause is :not_recorded or deliver failed cause }
 
   claim if fails Halt { at, cause } {
     every command: Command {
@@ -191,6 +209,25 @@ fn send_all(
   }
 
   claim never uses Gantry except [deliver]
+
+  // A peg that may be standing is always in the record.
+  claim before deliver(_, command, _, _, _) {
+    command is not :set_peg(peg) or was_kept(:setting(peg))
+  }
+
+  // The record is never behind when a command goes out, or when they've all been acknowledged.
+  claim before deliver(_, _, _, _, _) { is_record_up_to_date() }
+  claim if succeeds { is_record_up_to_date() }
+
+  // It never lists work that the gantry hasn't acknowledged.
+  claim before keep(event, _, _) {
+    match event {
+      :drilled(hole) => deliver(command: :drill(hole)) returned _
+      :set(peg) => deliver(command: :set_peg(peg)) returned _
+      :setting(peg) => commands.get(deliver.calls.size) == :set_peg(peg)
+      :job(_) | :finished => false
+    }
+  }
 
   // This keeps a caller's `backoff.retry` from starting the job again on a half-finished board.
   tasks.mark_side_effect()
@@ -210,6 +247,13 @@ fn send_all(
     if event_after(command) is some(event) and not keep(event, edit writer, keeper) {
       fail Halt { at: at + 1, cause: :not_recorded }
     }
+  }
+}
+
+spec fn is_record_up_to_date() -> Bool {
+  every place: Point {
+    deliver(command: :drill(place)) returned _ == was_kept(:drilled(place))
+      and deliver(command: :set_peg(place)) returned _ == was_kept(:set(place))
   }
 }
 
