@@ -40,7 +40,7 @@ fn commands_tried(acknowledged: Size, cause: Cause) -> Int {
 
 // The report for a job that stopped once its first `at` commands were acknowledged.
 fn report(job: Job, commands: [Command], at: Size, cause: Cause) -> Stopped {
-  require commands_tried(at, cause) <= commands.size
+  proved require commands_tried(at, cause) <= commands.size
   proved require has_room(job) and is_permutation(pegs_set_by(commands), job.pegs)
   claim result.cause == cause and result.is_about(job)
   claim result.placed == pegs_set_by(commands[..at])
