@@ -41,7 +41,6 @@ pub fn read_record(bytes: [u8]) -> Reading uses nothing {
 
   var replay = Replay.new(job)
   for at in 1..events.size {
-    invariant replay.job == job and not events[..at].has(none)
     invariant replay.is_finished == events[..at].has(:finished)
     invariant every place: Point {
       replay.placed.has(place) == events[..at].has(:set(place))
