@@ -1,7 +1,12 @@
 # Notes
 
 ## Open questions
-None.
+- **Is it enough to lower the drill onto the brush?** The head is meant to travel to the brush at
+  drilling height, but rule 3 forbids that when a standing peg is in the way. For now it's lifted over
+  the peg and lowered at the brush's place, and that counts as a visit.
+- **What should happen when a standing peg is within its radius of the brush?** The head can't come
+  down there without striking the peg, and leaving the visit out would break rule 13. For now a job
+  that needs a visit is refused with `BlockedBrush`, before anything is sent or recorded.
 
 ## Rules that must always hold
 1. A frame is accepted only when its checksum matches.
@@ -22,6 +27,10 @@ None.
 11. A keeper that works changes none of the commands that a job sends.
 12. Each entry is stored before another frame is sent. A keeper that fails stops the job, nothing more
     is sent, and the stop report is still true.
+13. A job with a brush never drills more than N holes without a visit. Each job counts its own holes.
+14. A brush changes neither the holes and pegs that a job makes, nor their order.
+15. A job without a brush sends the same commands, and keeps the same record, as before there were
+    brushes.
 
 ## Other rules
 - A peg that's listed twice, or that's listed and already standing, is an overlap, and isn't skipped.
@@ -35,7 +44,10 @@ None.
 - A `reply_timeout` of 0 sends nothing, and stops the job with `no_reply`.
 - The client doesn't know the size of the bed. A peg that's out of reach stops the job when the
   gantry refuses the travel. That's before any peg is set if the job drills that peg's hole, but
-  may be later for one that's in `drilled`.
+  may be later for one that's in `drilled`. A brush that's out of reach stops it at the first visit.
+- A job that drills N holes or fewer makes no visit, so its brush may be anywhere.
+- The brush may be at or near one of the job's own pegs, since every visit comes before any is set.
+- A job that has both an overlap and a blocked brush is refused for the overlap.
 - A keeper that fails at `finished` stops the job too, with every peg placed.
 - A keeper that gives up because its task was canceled has failed, so the cause is `not_recorded`.
 - A line with a good checksum is still damaged if it contradicts those before it, such as a `set` with
