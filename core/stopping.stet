@@ -154,7 +154,7 @@ pub Stopped is Shown {
 
 table describe(cause: Cause) -> Str {
   :refused(:jammed)          => "the gantry jammed"
-  :refused(:out_of_reach)    => "the gantry couldn't reach a peg's place"
+  :refused(:out_of_reach)    => "the gantry couldn't reach a place in the job"
   :refused(:out_of_position) => "the gantry's head wasn't where it should be"
   :refused(:out_of_sequence) => "the gantry lost its place in the job"
   :no_reply                  => "the gantry stopped replying"

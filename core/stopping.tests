@@ -1,7 +1,7 @@
 test "a stop's message gives its cause" {
   (cause, words) = each(
     (Cause.refused(:jammed), "the gantry jammed"),
-    (Cause.refused(:out_of_reach), "the gantry couldn't reach a peg's place"),
+    (Cause.refused(:out_of_reach), "the gantry couldn't reach a place in the job"),
     (Cause.refused(:out_of_position), "the gantry's head wasn't where it should be"),
     (Cause.refused(:out_of_sequence), "the gantry lost its place in the job"),
     (Cause.no_reply, "the gantry stopped replying"),
