@@ -18,6 +18,8 @@ must only panic explicitly
 pub type Point = geometry.Point
 pub type Radius = geometry.Radius
 pub type Job = planning.Job
+pub type Brush = planning.Brush
+pub type HolesPerVisit = planning.HolesPerVisit
 pub type Overlap = planning.Overlap
 
 pub type Command = frames.Command

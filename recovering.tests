@@ -21,7 +21,7 @@ const lines: List<Text> = [
   "finished 2b64133c\n",
 ]
 
-fn report_in(record: [u8]) -> Stopped {
+pub fn report_in(record: [u8]) -> Stopped {
   :interrupted(stopped) = read_record(record) else panic("the record is unfinished")
   stopped
 }
@@ -30,6 +30,11 @@ test "those lines are what the job stores" {
   var keeper = FakeKeeper.new()
   expect run_with(edit keeper, three_pegs) is none
   expect keeper.record == lines.join("").bytes
+}
+
+test "their first two give a job with no brush" {
+  expect report_in(lines[..2].join("")).rest_of_job(_ => panic("it asked"))
+    == Job { ..three_pegs, drilled: [left], brush: none }
 }
 
 test "a whole record reads as finished, even with the start of another line after it" {

@@ -12,7 +12,13 @@ pub data Job {
   peg_radius: Radius,
   standing: List<Point> = [],  // The pegs that are in the board already.
   drilled: List<Point> = [],   // The places that have a hole already, which isn't drilled again.
+  brush: Brush? = none,
 }
+
+// A brush that's fixed to the bed, where the head goes to wipe the dust off the drill.
+pub data Brush { place: Point, holes_per_visit: HolesPerVisit }
+
+pub type HolesPerVisit = Int where it >= 1
 
 // `peg` is one of the job's pegs, and `other` is another of them or one that's standing.
 pub data Overlap { peg: Point, other: Point }

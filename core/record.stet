@@ -2,7 +2,7 @@
 
 import crc
 import ./geometry { Point, Radius }
-import ./planning { Job }
+import ./planning { Brush, HolesPerVisit, Job }
 
 pub type Event =
   | job(Job)        // Nothing has been sent yet. This entry replaces any earlier record.
@@ -63,13 +63,19 @@ fn text_of(event: Event) -> Text {
   match event {
     :job(job) => {
       board = "standing={places_text(job.standing)} drilled={places_text(job.drilled)}"
-      "job pegs={places_text(job.pegs)} radius={job.peg_radius} {board}"
+      "job pegs={places_text(job.pegs)} radius={job.peg_radius} {board}{brush_text(job.brush)}"
     }
     :drilled(hole) => "drilled {place_text(hole)}"
     :setting(peg) => "setting {place_text(peg)}"
     :set(peg) => "set {place_text(peg)}"
     :finished => "finished"
   }
+}
+
+// It's empty for a job with no brush, so that earlier records keep their form.
+fn brush_text(brush: Brush?) -> Text {
+  Brush { place, holes_per_visit } = brush else return ""
+  " brush={place_text(place)} every={holes_per_visit}"
 }
 
 fn places_text(places: [Point]) -> Text { places.map(place_text).join(";") }
@@ -96,18 +102,28 @@ pub fn events_in(bytes: [u8]) -> List<Event?> {
 }
 
 fn parse_event(line: [u8]) -> Event? {
-  match (try line.utf8()).split(' ').list() {
-    ["job", pegs, radius, standing, drilled, _] => :job(Job {
+  words = (try line.utf8()).split(' ').list()
+  match words {
+    ["job", pegs, radius, standing, drilled, .., _] => :job(Job {
       pegs: try parse_places(try pegs.strip_prefix("pegs=")),
       peg_radius: try Radius.of(try parse_length(try radius.strip_prefix("radius="))),
       standing: try parse_places(try standing.strip_prefix("standing=")),
       drilled: try parse_places(try drilled.strip_prefix("drilled=")),
+      brush: if words.size == 6 { none } else { try parse_brush(words) },
     })
     ["drilled", hole, _] => :drilled(try parse_place(hole))
     ["setting", peg, _] => :setting(try parse_place(peg))
     ["set", peg, _] => :set(try parse_place(peg))
     ["finished", _] => :finished
     else => none
+  }
+}
+
+fn parse_brush(words: [Str]) -> Brush? {
+  [.., place, holes, _checksum] = words else return none
+  Brush {
+    place: try parse_place(try place.strip_prefix("brush=")),
+    holes_per_visit: try HolesPerVisit.of(try (try holes.strip_prefix("every=")).to_int()),
   }
 }
 
