@@ -2,9 +2,10 @@
 
 import crc
 import ./peg_gantry {
-  Brush, FakeGantry, FakeKeeper, Gantry, HolesPerVisit, Job, Point, read_record,
+  BlockedBrush, Brush, Command, FakeGantry, FakeKeeper, Gantry, HolesPerVisit, Job, Overlap, Point,
+  Stopped, read_record, set_pegs,
 }
-import ./recording { left, run_with, three_pegs }
+import ./recording { left, middle, right, run_with, sent_commands, three_pegs }
 import ./recovering { report_in }
 
 const brush_place = Point { x: 0, y: 500 }
@@ -62,4 +63,108 @@ test "a brush that no job could have is damage, even with a good checksum" {
 
 test "a brush can't be visited every 0 holes" {
   expect HolesPerVisit.of(0) is none and HolesPerVisit.of(1) == 1
+}
+
+fn at(x: u16, y: u16) -> Point { Point { x, y } }
+
+fn lifting_to(place: Point) -> List<Command> { [:raise, :travel(place), :lower] }
+
+fn starting_at(hole: Point) -> List<Command> { [Command.begin] + lifting_to(hole) + [:drill(hole)] }
+
+fn drilling(hole: Point) -> List<Command> { [:travel(hole), :drill(hole)] }
+
+const visit: List<Command> = [:travel(brush_place)]
+
+const setting_three: List<Command> = [
+  :set_peg(right),
+  :raise,
+  :travel(middle),
+  :lower,
+  :set_peg(middle),
+  :raise,
+  :travel(left),
+  :lower,
+  :set_peg(left),
+  :raise,
+]
+
+test "the head visits the brush after each hole but the last, once even with resends"
+    with Gantry = FakeGantry.new(15).dropping_acknowledgments(period: 2) {
+  job = with_brush(three_pegs, 1)
+  expected = starting_at(left) + visit + drilling(middle) + visit + drilling(right) + setting_three
+  expect job.plan() == expected
+
+  set_pegs(job)
+  expect Gantry.carried_out == expected
+}
+
+test "with two holes for each visit, three holes have one" {
+  expect with_brush(three_pegs, 2).plan()
+    == starting_at(left) + drilling(middle) + visit + drilling(right) + setting_three
+}
+
+test "a job that drills no more holes than a visit allows has the plan of one with no brush" {
+  expect with_brush(three_pegs, each(3, 1000, Int.max_value())).plan() == three_pegs.plan()
+}
+
+test "holes that were drilled already don't count" {
+  job = Job { ..three_pegs, drilled: [left] }
+  expect with_brush(job, 1).plan() == starting_at(middle) + visit + drilling(right) + setting_three
+  expect with_brush(job, 2).plan() == starting_at(middle) + drilling(right) + setting_three
+}
+
+test "a brush at a hole's place gets no second travel there" {
+  expect with_brush(three_pegs, 1, middle).plan() == three_pegs.plan()
+}
+
+test "the head is lifted over a peg on its way to the brush, and lowered there" {
+  job = with_brush(Job { ..three_pegs, standing: [at(250, 300)] }, 2)
+  expect job.plan()
+    == starting_at(left)
+      + drilling(middle)
+      + lifting_to(brush_place)
+      + drilling(right)
+      + setting_three
+}
+
+test "the head is lifted over a peg on its way back from the brush" {
+  job = with_brush(Job { ..three_pegs, standing: [at(450, 300)] }, 2)
+  expect job.plan()
+    == starting_at(left)
+      + drilling(middle)
+      + visit
+      + lifting_to(right)
+      + [Command.drill(right)]
+      + setting_three
+}
+
+test "a job whose brush is blocked sends nothing, and leaves the earlier record alone" {
+  peg = each(brush_place, at(0, 515), at(9, 488))
+  job = with_brush(Job { ..three_pegs, standing: [at(2000, 2000), peg] }, each(1, 2))
+  var keeper = FakeKeeper.new("an earlier record\n")
+  expect run_with(edit keeper, job) fails BlockedBrush { brush: brush_place, peg }
+  expect Gantry.write never called
+  expect keeper.entries.is_empty()
+}
+
+test "a peg that's just over a radius away doesn't block the brush"
+    with Gantry = FakeGantry.new(15, [at(0, 516)]) {
+  set_pegs(with_brush(Job { ..three_pegs, standing: [at(0, 516)] }, 1))
+  expect Gantry.carried_out.count(command => command == :travel(brush_place)) == 2
+  expect Gantry.struck.is_empty()
+}
+
+test "a blocked brush doesn't matter to a job that makes no visit" {
+  job = Job { ..three_pegs, standing: [brush_place], drilled: [left] }
+  expect with_brush(job, 2).plan() == job.plan()
+}
+
+test "an overlap is reported before a blocked brush" {
+  job = with_brush(Job { ..three_pegs, standing: [brush_place, left] }, 1)
+  expect job.plan() fails Overlap { peg: left, other: left }
+}
+
+test "a blocked brush's message names both places" {
+  expect "{BlockedBrush { brush: brush_place, peg: at(0, 510) }}"
+    == "the peg at (0, 510) blocks the brush at (0, 500)"
 }

@@ -21,6 +21,7 @@ pub type Job = planning.Job
 pub type Brush = planning.Brush
 pub type HolesPerVisit = planning.HolesPerVisit
 pub type Overlap = planning.Overlap
+pub type BlockedBrush = planning.BlockedBrush
 
 pub type Command = frames.Command
 pub type Refusal = frames.Refusal
@@ -75,7 +76,8 @@ pub type Tries = Int where it >= 1
 // longer than its slowest one. A resend that comes too early does no harm.
 pub data Patience { reply_timeout: Duration = 2s, max_tries: Tries = 10 }
 
-// Drills the job's holes and sets its pegs. Nothing is sent if it fails with an Overlap.
+// Drills the job's holes and sets its pegs. Nothing is sent if it fails with an Overlap or a
+// BlockedBrush.
 //
 // `keeper` stores each entry of the job's record, and returns whether it did. An entry for `:job`
 // has to replace any earlier record all at once, and the others are appended.
@@ -83,7 +85,7 @@ pub fn set_pegs(
   job: Job,
   patience: Patience = Patience {},
   keeper: fn(Entry) -> Bool = keep_nothing,
-) fails Overlap | Stopped uses Gantry, Random, tasks {
+) fails Overlap | BlockedBrush | Stopped uses Gantry, Random, tasks {
   claim before send_all(commands, _, _, _) { job.plan() returns planned and commands == planned }
   claim before send_all(_, given, _, _) { given == patience }
   claim send_all.calls.size <= 1

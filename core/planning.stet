@@ -3,7 +3,7 @@
 part proofs/planning
 
 import ./frames { Command }
-import ./geometry { Point, Radius, passes_within, pegs_overlap }
+import ./geometry { Point, Radius, distance_squared, passes_within, pegs_overlap }
 import ./machine { Machine, after_all, fits_a_peg }
 import ./route
 
@@ -27,9 +27,16 @@ pub Overlap is Shown {
   fn text(self) -> Text { "the peg at {@peg} would overlap the one at {@other}" }
 }
 
-// Returns the commands for a job, without sending them. They drill every hole that's missing, and
-// then set the pegs on the way back.
-pub fn Job.plan(self) -> List<Command> fails Overlap {
+// The job has to visit its brush, but the head can't come down there without striking `peg`.
+pub data BlockedBrush { brush: Point, peg: Point }
+
+pub BlockedBrush is Shown {
+  fn text(self) -> Text { "the peg at {@peg} blocks the brush at {@brush}" }
+}
+
+// Returns the commands for a job, without sending them. They drill every hole that's missing, with
+// any visits to the brush between those, and then set the pegs on the way back.
+pub fn Job.plan(self) -> List<Command> fails Overlap | BlockedBrush {
   spec machine = after_all(result, @standing, @drilled, @peg_radius)
 
   // A travel at drilling height never passes within a peg's radius of a standing peg.
@@ -64,9 +71,18 @@ pub fn Job.plan(self) -> List<Command> fails Overlap {
   stops = route.nearest_first(@pegs)
   proof room_in_any_order(self, stops.reversed())
 
-  var planner = Planner.new(@standing, @drilled, @peg_radius)
   drilled = Set.of(@drilled)
-  for hole in stops.filter(stop => not drilled.has(stop)) { planner.drill(hole) }
+  holes = stops.filter(stop => not drilled.has(stop))
+  check_brush(self, holes.size)
+
+  var planner = Planner.new(@standing, @drilled, @peg_radius)
+  for done, hole in holes {
+    if @brush is some(brush) and done > 0 and done % brush.holes_per_visit == 0 {
+      planner.go_to(brush.place)
+    }
+
+    planner.drill(hole)
+  }
 
   for peg in stops.reversed() { planner.set_peg(peg) }
 
@@ -165,5 +181,18 @@ pub fn check_room(job: Job) fails Overlap {
     }
 
     placed.push(peg)
+  }
+}
+
+// The job's own pegs can't block the brush, since they're set after the last visit.
+fn check_brush(job: Job, hole_count: Size) fails BlockedBrush {
+  brush = job.brush else return
+  if hole_count <= brush.holes_per_visit { return }
+
+  radius = Int(job.peg_radius)
+  for peg in job.standing {
+    if distance_squared(brush.place, peg) <= radius * radius {
+      fail BlockedBrush { brush: brush.place, peg }
+    }
   }
 }
