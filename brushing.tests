@@ -1,9 +1,10 @@
 // Jobs that have a brush.
 
 import crc
+import ./core/geometry
 import ./peg_gantry {
-  BlockedBrush, Brush, Command, FakeGantry, FakeKeeper, Gantry, HolesPerVisit, Job, Overlap, Point,
-  Stopped, read_record, set_pegs,
+  BlockedBrush, Brush, Cell, Command, FakeGantry, FakeKeeper, Frame, Gantry, HolesPerVisit, Job,
+  Overlap, Point, Stopped, crowded_job, read_record, reply_from, set_pegs,
 }
 import ./recording { left, middle, right, run_with, sent_commands, three_pegs }
 import ./recovering { report_in }
@@ -12,7 +13,7 @@ const brush_place = Point { x: 0, y: 500 }
 
 with Gantry = FakeGantry.new(15)
 
-fn with_brush(job: Job, holes_per_visit: HolesPerVisit, place: Point = brush_place) -> Job {
+pub fn with_brush(job: Job, holes_per_visit: HolesPerVisit, place: Point = brush_place) -> Job {
   Job { ..job, brush: Brush { place, holes_per_visit } }
 }
 
@@ -167,4 +168,124 @@ test "an overlap is reported before a blocked brush" {
 test "a blocked brush's message names both places" {
   expect "{BlockedBrush { brush: brush_place, peg: at(0, 510) }}"
     == "the peg at (0, 510) blocks the brush at (0, 500)"
+}
+
+fn stop_of(job: Job) -> Stopped {
+  set_pegs(job) catch Stopped(stopped) { return stopped }
+  panic("the job stops")
+}
+
+test "the job that finishes a board after a jam counts its own holes"
+    with Gantry = FakeGantry.new(15).jamming_at(:drill(middle)) {
+  (fourth, fifth) = (at(1300, 100), at(1700, 100))
+  job = with_brush(Job { ..three_pegs, pegs: three_pegs.pegs + [fourth, fifth] }, 2)
+  rest = stop_of(job).rest_of_job(_ => panic("it asked"))
+  Gantry.clear_jam()
+  before = Gantry.carried_out.size
+  set_pegs(rest)
+
+  work = Gantry.carried_out[before..]
+  expect work.starts_with(
+    starting_at(middle) + drilling(right) + visit + drilling(fourth) + drilling(fifth)
+  )
+  expect work.count(command => command == :travel(brush_place)) == 1
+  expect Gantry.standing == job.pegs.reversed()
+}
+
+test "the job that finishes a board from its record counts its own holes" {
+  lines = lines_kept_by(with_brush(three_pegs, 1))
+  expect report_in(lines[..2].join("")).rest_of_job(_ => panic("it asked")).plan()
+    == starting_at(middle) + visit + drilling(right) + setting_three
+}
+
+test "a visit makes no entry, and doesn't count in the progress" {
+  var brushed = FakeKeeper.new(), plain = FakeKeeper.new()
+  expect run_with(edit brushed, with_brush(three_pegs, 1)) is none
+  expect run_with(edit plain, three_pegs) is none
+  expect brushed.entries.size == 11
+  expect brushed.entries[1..].map(entry => entry.event)
+    == plain.entries[1..].map(entry => entry.event)
+  expect brushed.entries.map(entry => entry.progress) == plain.entries.map(entry => entry.progress)
+}
+
+test "a brush that's out of reach stops the job at its first visit"
+    with Gantry = FakeGantry.new(15).reaching(at(1000, 400)) {
+  job = with_brush(three_pegs, 1)
+  stopped = stop_of(job)
+  expect sent_commands().last() == :travel(brush_place)
+  expect "{stopped}" == "the gantry couldn't reach a place in the job, with 0 of 3 pegs set"
+  expect stopped.rest_of_job(_ => panic("it asked"))
+    == Job { ..job, pegs: [right, middle, left], drilled: [left] }
+}
+
+test "a board whose brush is at one of its own pegs is finished, wherever it jams" {
+  job = with_brush(three_pegs, 1, each(three_pegs.pegs))
+  with Gantry = FakeGantry.new(15).jamming_at(each(job.plan())) {
+    rest = stop_of(job).rest_of_job(peg => Gantry.standing.has(peg))
+    Gantry.clear_jam()
+    set_pegs(rest)
+    expect Gantry.standing == [right, middle, left] and Gantry.struck.is_empty()
+  }
+}
+
+// A plain model, which adds the visits to the work of a job with no brush.
+fn slow_plan(plain: Job, brush: Brush) -> List<Command> {
+  work = plain.plan().filter(command => command is :drill(_) | :set_peg(_))
+  hole_count = work.count(command => command is :drill(_))
+  var steps = List<(Point, Command?)>(), since_visit = 0
+  for index, command in work {
+    :drill(place) | :set_peg(place) = command else panic("it's only the work")
+    steps.push((place, command))
+    since_visit += 1
+    if since_visit == brush.holes_per_visit and index + 1 < hole_count {
+      steps.push((brush.place, none))
+      since_visit = 0
+    }
+  }
+
+  var commands: List<Command> = [:begin], head: Point? = none, standing = copy plain.standing
+  for (place, action) in steps {
+    is_clear = head is some(from)
+      and not standing.any(peg => geometry.passes_within(from, place, peg, plain.peg_radius))
+    if head != place {
+      commands += if is_clear { [Command.travel(place)] } else { lifting_to(place) }
+    }
+
+    head = place
+    if action is some(command) { commands.push(command) }
+    if action is some(:set_peg(peg)) { standing.push(peg) }
+  }
+
+  commands + [:raise]
+}
+
+pub type FewHoles = Int where 1 <= it <= 4
+
+// In a crowded job, this puts the brush on a peg, or one radius from it, or between four of them.
+type HalfCell = u16 where it < 16
+
+test "a job has the model's plan, and is refused just when that would strike a peg" (
+  cells: List<(Cell, Cell, Bool)>,
+  holes: Cell,
+  place: (HalfCell, HalfCell),
+  holes_per_visit: FewHoles,
+) {
+  crowded = crowded_job(cells)
+  plain = Job { ..crowded, drilled: crowded.pegs.first_items(holes / 2) }
+  radius = plain.peg_radius
+  brush = Brush { place: at(place.0 * radius, place.1 * radius), holes_per_visit }
+  expected = slow_plan(plain, brush)
+
+  var gantry = FakeGantry.new(radius, plain.standing, plain.drilled)
+  for number, command in expected {
+    _ = reply_from(edit gantry, Frame { kind: :request, sequence: u32(number), command }.encode())
+  }
+
+  expect gantry.carried_out == expected
+  job = Job { ..plain, brush }
+  if gantry.struck.first() is some(peg) {
+    expect job.plan() fails BlockedBrush { brush: brush.place, peg }
+  } else {
+    expect job.plan() == expected
+  }
 }

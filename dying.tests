@@ -4,6 +4,7 @@ import ./peg_gantry {
   Cell, FakeGantry, FakeKeeper, Gantry, Job, Point, Stopped, crowded_job, read_record, reply_from,
   set_pegs,
 }
+import ./brushing { FewHoles, with_brush }
 import ./recording { three_pegs }
 
 // A run has few enough steps that a board takes several.
@@ -139,4 +140,16 @@ test "a board is finished from its record however often the program dies, on a b
 ) {
   job = crowded_job(cells)
   expect_to_finish(Job { ..job, drilled: job.pegs.first_items(holes) }, deaths, loses_every)
+}
+
+// The brush is at a peg's place, so a visit after that peg is set would strike it.
+test "a board with a brush is finished from its record however often the program dies" (
+  cells: List<(Cell, Cell, Bool)>,
+  holes_per_visit: FewHoles,
+  deaths: List<Death>,
+  loses_every: Period?,
+) {
+  job = crowded_job(cells)
+  place = job.pegs.last() else Point { x: 0, y: 500 }
+  expect_to_finish(with_brush(job, holes_per_visit, place), deaths, loses_every)
 }
