@@ -10,7 +10,7 @@ import tasks
 import ./core/frames
 import ./core/geometry
 import ./core/machine { pegs_set_by }
-import ./core/planning { has_room }
+import ./core/planning { has_room, is_brush_blocked }
 import ./core/record { RecordWriter }
 
 must only panic explicitly
@@ -92,7 +92,10 @@ pub fn set_pegs(
   claim if succeeds { send_all returned _ }
   claim never uses Gantry except [send_all]
   claim fails Overlap { .. } == not has_room(job)
-  claim if fails Overlap { .. } { send_all never called and keep never called }
+  claim fails BlockedBrush { .. } == (has_room(job) and is_brush_blocked(job))
+  claim if fails Overlap { .. } or fails BlockedBrush { .. } {
+    send_all never called and keep never called
+  }
 
   // A stop is about this job, and gives the cause that ended it.
   claim if fails Stopped(stopped) {

@@ -4,7 +4,7 @@
 import ./core/frames { Command, Frame, Refusal }
 import ./core/geometry { Point }
 import ./core/machine { pegs_set_by }
-import ./core/planning { Job, has_room }
+import ./core/planning { Job, has_room, is_brush_blocked }
 import ./core/responder { Responder }
 
 // A request that reaches the gantry. One that's lost or damaged is just left out. The line keeps
@@ -82,8 +82,8 @@ pub fn receive_job(job: Job, at_first: Responder, arrivals: [Arrival]) -> (List<
   // Once the plan is acknowledged, each peg has been set exactly once, even after resends.
   claim if succeeds and result.1 { is_permutation(pegs_set_by(result.0), job.pegs) }
 
-  // A job that has room for its pegs does get that far, if nothing goes wrong.
-  claim succeeds == has_room(job)
+  // A job that has room for its pegs and its visits does get that far, if nothing goes wrong.
+  claim succeeds == (has_room(job) and not is_brush_blocked(job))
   claim if succeeds and is_smooth(arrivals) { result.1 == (arrivals.size >= job.plan().size) }
 
   plan = job.plan()

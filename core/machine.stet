@@ -83,7 +83,7 @@ spec fn is_clear(machine: Machine, to: Point, radius: Int) -> Bool {
 }
 
 // The place is further than `radius` from the center of each peg.
-spec fn is_vacant(place: Point, standing: [Point], radius: Int) -> Bool {
+pub spec fn is_vacant(place: Point, standing: [Point], radius: Int) -> Bool {
   every peg in standing {
     (place.x - peg.x) * (place.x - peg.x) + (place.y - peg.y) * (place.y - peg.y) > radius * radius
   }
@@ -107,5 +107,32 @@ spec fn working_at(machine: Machine, place: Point, radius: Int) -> Machine {
     ..machine,
     has_struck: machine.has_struck or not fits_a_peg(place, machine.standing, radius),
     has_missed: machine.has_missed or machine.is_raised or machine.head != place,
+  }
+}
+
+// How well the drill is kept wiped. A visit is any moment when the head is lowered at the brush.
+pub spec data Wiping {
+  head: Point?,
+  is_raised: Bool,
+  holes_since_visit: Int,
+  longest_run: Int,  // The most holes that were ever drilled without a visit.
+}
+
+pub spec fn wiping_after(commands: [Command], brush: Point) -> Wiping {
+  claim if result.head == brush and not result.is_raised { result.holes_since_visit == 0 }
+  claim 0 <= result.holes_since_visit <= result.longest_run
+
+  last = commands.last()
+    else return Wiping { head: none, is_raised: false, holes_since_visit: 0, longest_run: 0 }
+
+  earlier = wiping_after(commands[..commands.size - 1], brush)
+  head = if last is :travel(to) { some(to) } else { earlier.head }
+  is_raised = last is :raise or (earlier.is_raised and last is not :lower)
+  run = earlier.holes_since_visit + Int(last is :drill(_))
+  Wiping {
+    head,
+    is_raised,
+    holes_since_visit: if head == brush and not is_raised { 0 } else { run },
+    longest_run: max(earlier.longest_run, run),
   }
 }

@@ -4,7 +4,7 @@ part proofs/planning
 
 import ./frames { Command }
 import ./geometry { Point, Radius, distance_squared, passes_within, pegs_overlap }
-import ./machine { Machine, after_all, fits_a_peg }
+import ./machine { Machine, after_all, fits_a_peg, is_vacant, wiping_after }
 import ./route
 
 pub data Job {
@@ -63,8 +63,21 @@ pub fn Job.plan(self) -> List<Command> fails Overlap | BlockedBrush {
   // It restarts the gantry's numbering first, and at no other time.
   claim if succeeds { result.first() == :begin and not result[1..].has(:begin) }
 
-  // A job is refused exactly when a new peg would overlap another peg.
-  claim succeeds == has_room(self)
+  // It never drills more holes than the brush allows without lowering the head there.
+  claim if succeeds and @brush is some(brush) {
+    wiping_after(result, brush.place).longest_run <= brush.holes_per_visit
+  }
+
+  // The holes and pegs come in an order that the brush has no part in.
+  claim if succeeds {
+    machine.holes == route.nearest_first(@pegs).filter(peg => not @drilled.has(peg))
+      and machine.standing == @standing + route.nearest_first(@pegs).reversed()
+  }
+
+  // A job is refused exactly when a new peg would overlap another peg, or it needs a visit to a
+  // brush that's blocked.
+  claim fails Overlap { .. } == not has_room(self)
+  claim succeeds == (has_room(self) and not is_brush_blocked(self))
 
   check_room(self)
 
@@ -76,15 +89,15 @@ pub fn Job.plan(self) -> List<Command> fails Overlap | BlockedBrush {
   check_brush(self, holes.size)
 
   var planner = Planner.new(@standing, @drilled, @peg_radius)
-  for done, hole in holes {
-    if @brush is some(brush) and done > 0 and done % brush.holes_per_visit == 0 {
-      planner.go_to(brush.place)
+  planner.drill_all(holes, @brush)
+
+  for peg in stops.reversed() {
+    invariant if @brush is some(brush) {
+      wiping_after(planner.commands, brush.place).longest_run <= brush.holes_per_visit
     }
 
-    planner.drill(hole)
+    planner.set_peg(peg)
   }
-
-  for peg in stops.reversed() { planner.set_peg(peg) }
 
   planner.commands + [:raise]
 }
@@ -111,6 +124,9 @@ type Planner {
     has_forced: false,
   }
   claim @commands.first() == :begin and not @commands[1..].has(:begin)
+  claim every brush: Point {
+    wiping_after(@commands, brush).head == @head and not wiping_after(@commands, brush).is_raised
+  }
 
 fn Planner.new(standing: [Point], drilled: [Point], radius: Radius) -> Planner {
   Planner {
@@ -121,6 +137,38 @@ fn Planner.new(standing: [Point], drilled: [Point], radius: Radius) -> Planner {
     standing_at_first: proof_only(standing),
     drilled_at_first: proof_only(drilled),
     holes: proof_only([]),
+  }
+}
+
+// A visit waits for the hole that needs it, so none follows the last.
+fn Planner.drill_all(edit self, holes: [Point], job_brush: Brush?) {
+  proved require @commands == [:begin]
+  proved require every hole in holes { fits_a_peg(hole, @standing, @radius) }
+  proved require if job_brush is some(brush) and holes.size > brush.holes_per_visit {
+    is_vacant(brush.place, @standing, @radius)
+  }
+
+  claim @holes == old @holes + holes
+  claim if job_brush is some(brush) {
+    wiping_after(@commands, brush.place).longest_run <= brush.holes_per_visit
+  }
+
+  var since_visit = 0
+  for done, hole in holes {
+    invariant @holes == old @holes + holes[..done] and since_visit <= done
+    invariant if job_brush is some(brush) {
+      wiping = wiping_after(@commands, brush.place)
+      wiping.holes_since_visit <= since_visit <= brush.holes_per_visit
+        and wiping.longest_run <= brush.holes_per_visit
+    }
+
+    if job_brush is some(brush) and since_visit == brush.holes_per_visit {
+      @go_to(brush.place)
+      since_visit = 0
+    }
+
+    @drill(hole)
+    since_visit += 1
   }
 }
 
@@ -142,8 +190,12 @@ fn Planner.set_peg(edit self, place: Point) {
 }
 
 fn Planner.go_to(edit self, to: Point) {
-  proved require fits_a_peg(to, @standing, @radius)
+  proved require is_vacant(to, @standing, @radius)
   claim @head == to
+  claim every brush: Point {
+    (earlier, now) = (wiping_after(old @commands, brush), wiping_after(@commands, brush))
+    now.holes_since_visit <= earlier.holes_since_visit and now.longest_run == earlier.longest_run
+  }
 
   if @head == to { return }
 
@@ -184,8 +236,17 @@ pub fn check_room(job: Job) fails Overlap {
   }
 }
 
+pub spec fn is_brush_blocked(job: Job) -> Bool {
+  job.brush is some(brush)
+    and job.pegs.count(peg => not job.drilled.has(peg)) > brush.holes_per_visit
+    and not is_vacant(brush.place, job.standing, job.peg_radius)
+}
+
 // The job's own pegs can't block the brush, since they're set after the last visit.
 fn check_brush(job: Job, hole_count: Size) fails BlockedBrush {
+  proved require hole_count == job.pegs.count(peg => not job.drilled.has(peg))
+  claim fails == is_brush_blocked(job)
+
   brush = job.brush else return
   if hole_count <= brush.holes_per_visit { return }
 

@@ -107,6 +107,9 @@ pub fn Stopped.rest_of_job<E>(
   // No hole is forgotten, however many stops came before, and none is made up.
   claim if succeeds { result.drilled == @job.drilled + @drilled }
 
+  // It has the same brush, or none if the stopped job had none.
+  claim if succeeds { result.brush == @job.brush }
+
   // That job is never refused for an overlap.
   claim if succeeds { has_room(result) }
 
