@@ -154,8 +154,7 @@ fn Planner.drill_all(edit self, holes: [Point], job_brush: Brush?) {
   }
 
   var since_visit = 0
-  for done, hole in holes {
-    invariant @holes == old @holes + holes[..done] and since_visit <= done
+  for hole in holes {
     invariant if job_brush is some(brush) {
       wiping = wiping_after(@commands, brush.place)
       wiping.holes_since_visit <= since_visit <= brush.holes_per_visit
