@@ -1,7 +1,7 @@
 // Times the reading of a large job's record, which a test can't do on its simulated clock.
 
 import error
-import peg_gantry { Frame, Gantry, Job, Point }
+import peg_gantry { Brush, Frame, Gantry, Job, Point }
 
 // It acknowledges every request at once.
 type ReadyGantry { unread: List<u8> = [] }
@@ -17,10 +17,15 @@ ReadyGantry is Gantry {
 }
 
 fn main() {
+  time_reading(none)
+  time_reading(Brush { place: Point { x: 0, y: 20_000 }, holes_per_visit: 1 })
+}
+
+fn time_reading(brush: Brush?) {
   pegs = List.filled_by(10_000, i => Point { x: u16(i % 100 * 100), y: u16(i / 100 * 100) })
   var lines = List<Text>()
   with Gantry = ReadyGantry {} {
-    peg_gantry.set_pegs(Job { pegs, peg_radius: 15 }, keeper: entry => {
+    peg_gantry.set_pegs(Job { pegs, peg_radius: 15, brush }, keeper: entry => {
       lines.push(entry.line)
       true
     })
