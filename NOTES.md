@@ -1,12 +1,7 @@
 # Notes
 
 ## Open questions
-- **Is it enough to lower the drill onto the brush?** The head is meant to travel to the brush at
-  drilling height, but rule 3 forbids that when a standing peg is in the way. For now it's lifted over
-  the peg and lowered at the brush's place, and that counts as a visit.
-- **What should happen when a standing peg is within its radius of the brush?** The head can't come
-  down there without striking the peg, and leaving the visit out would break rule 13. For now a job
-  that needs a visit is refused with `BlockedBrush`, before anything is sent or recorded.
+None.
 
 ## Rules that must always hold
 1. A frame is accepted only when its checksum matches.
@@ -45,6 +40,7 @@
 - The client doesn't know the size of the bed. A peg that's out of reach stops the job when the
   gantry refuses the travel. That's before any peg is set if the job drills that peg's hole, but
   may be later for one that's in `drilled`. A brush that's out of reach stops it at the first visit.
+- Lowering the head at the brush counts as a visit, so rule 3 never has to give way to rule 13.
 - A job that drills N holes or fewer makes no visit, so its brush may be anywhere.
 - The brush may be at or near one of the job's own pegs, since every visit comes before any is set.
 - A job that has both an overlap and a blocked brush is refused for the overlap.
