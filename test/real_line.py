@@ -25,11 +25,13 @@ class Gantry:
     def __init__(self, jam_after=None, unplug_after=None, kill_after=None):
         self.jam_after, self.unplug_after, self.kill_after = jam_after, unplug_after, kill_after
         self.line, self.device = os.openpty()
+        self.path = os.ttyname(self.device)
         tty.setraw(self.device)
         self.last_request = self.last_reply = self.next_sequence = self.head = None
         self.is_raised, self.holes, self.standing = False, [], []
         self.job_ids, self.frame_count = set(), 0
         self.late_replies = b""  # These go out just before the next reply.
+        self.cuts_replies = True
 
     def reply_to(self, frame):
         self.frame_count += 1
@@ -50,7 +52,7 @@ class Gantry:
         self.next_sequence = sequence + 1
 
         # Some replies are cut short, so that the command has to be resent.
-        return self.last_reply[:9] if sequence % 101 == 5 else self.last_reply
+        return self.last_reply[:9] if self.cuts_replies and sequence % 101 == 5 else self.last_reply
 
     def carry_out(self, opcode, place):
         if opcode in b"RL":
@@ -64,11 +66,18 @@ class Gantry:
             (self.holes if opcode == b"D" else self.standing).append(place)
 
 
-def run(demo, gantry, pegs, record=None, answer=""):
-    """Returns the demo's exit code, and what it printed."""
-    device = os.ttyname(gantry.device)
-    command = [demo, "--pegs", str(pegs), "--device", device, "--reply-timeout", "200ms"]
-    command += ["--record", record] if record else []
+def command_for(demo, device, pegs, record, reply_timeout="200ms"):
+    command = [demo, "--pegs", str(pegs), "--device", device, "--reply-timeout", reply_timeout]
+    return command + (["--record", record] if record else [])
+
+
+def run(demo, gantry, pegs, record=None, answer="", before_reply=None):
+    """Returns the demo's exit code, and what it printed.
+
+    Each reply is held back while `before_reply` runs, and such a run never resends a frame.
+    """
+    gantry.cuts_replies = not before_reply
+    command = command_for(demo, gantry.path, pegs, record, "10m" if before_reply else "200ms")
     typed, keyboard = os.pipe()
     os.write(keyboard, answer.encode())
     os.close(keyboard)
@@ -94,6 +103,9 @@ def run(demo, gantry, pegs, record=None, answer=""):
                 gantry.kill_after = None
                 client.kill()
                 break
+
+            if before_reply:
+                before_reply()
 
             os.write(gantry.line, gantry.late_replies + reply)
             gantry.late_replies = b""
@@ -169,6 +181,49 @@ def check_records(demo, folder):
     assert (lone.returncode, lone.stdout) == (2, "") and "needs --device" in lone.stderr, lone
 
 
+def expect_refusal(demo, device, record, in_use, gantries):
+    """The run has to say what's in use, send nothing and leave the record alone."""
+    before = record and record.read_bytes()
+    command = command_for(demo, device, 12, record)
+    second = subprocess.run(command, input="y\n", capture_output=True, text=True, timeout=30)
+    assert (second.returncode, second.stdout) == (1, ""), second
+    assert f'the {in_use} "{device if in_use == "device" else record}" is in use' in second.stderr
+    assert not select.select([gantry.line for gantry in gantries], [], [], 0)[0]
+    assert before == (record and record.read_bytes())
+
+
+def check_second_run_at_fifth_peg(demo, folder):
+    gantry, other, record = Gantry(), Gantry(), pathlib.Path(folder, "fifth")
+    refused = []
+
+    def try_second_runs():
+        if len(gantry.standing) == 5 and gantry.last_request[6:7] == b"S":
+            for second in [
+                (gantry.path, record, "record"),
+                (gantry.path, None, "device"),
+                (other.path, record, "record"),
+            ]:
+                expect_refusal(demo, *second, [gantry, other])
+                refused.append(second)
+
+    code, output = run(demo, gantry, 12, record, before_reply=try_second_runs)
+    assert code == 0 and output.endswith("set 12 pegs\n") and len(refused) == 3, output
+    assert len(gantry.holes) == 12 and sorted(gantry.standing) == sorted(gantry.holes)
+    assert run_in_vain(demo, gantry, record) == (0, "the board is finished\n")
+
+
+def check_runs_side_by_side(demo, folder):
+    first, second, results = Gantry(), Gantry(), []
+
+    def run_second():
+        if len(first.standing) == 5 and not results:
+            results.append(run(demo, second, 12, pathlib.Path(folder, "beside.lock")))
+
+    results.append(run(demo, first, 12, pathlib.Path(folder, "beside"), before_reply=run_second))
+    assert [code for code, _ in results] == [0, 0], results
+    assert len(first.standing) == len(second.standing) == 12
+
+
 with tempfile.TemporaryDirectory() as folder:
     demo = os.path.join(folder, "ring")
     subprocess.run(["stet", "build", "demo/main.stet", "--dev", "-o", demo], check=True)
@@ -203,3 +258,5 @@ with tempfile.TemporaryDirectory() as folder:
     assert len(gantry.job_ids) == 2 and bytes(4) not in gantry.job_ids
 
     check_records(demo, folder)
+    check_runs_side_by_side(demo, folder)
+    check_second_run_at_fifth_peg(demo, folder)
