@@ -7,6 +7,7 @@ import select
 import struct
 import subprocess
 import tempfile
+import time
 import tty
 import zlib
 
@@ -52,7 +53,8 @@ class Gantry:
         self.next_sequence = sequence + 1
 
         # Some replies are cut short, so that the command has to be resent.
-        return self.last_reply[:9] if self.cuts_replies and sequence % 101 == 5 else self.last_reply
+        is_cut = self.cuts_replies and sequence % 101 == 5
+        return self.last_reply[:9] if is_cut else self.last_reply
 
     def carry_out(self, opcode, place):
         if opcode in b"RL":
@@ -181,15 +183,19 @@ def check_records(demo, folder):
     assert (lone.returncode, lone.stdout) == (2, "") and "needs --device" in lone.stderr, lone
 
 
+def bytes_in(record):
+    return record.read_bytes() if record and record.exists() else None
+
+
 def expect_refusal(demo, device, record, in_use, gantries):
     """The run has to say what's in use, send nothing and leave the record alone."""
-    before = record and record.read_bytes()
+    before = bytes_in(record)
     command = command_for(demo, device, 12, record)
     second = subprocess.run(command, input="y\n", capture_output=True, text=True, timeout=30)
     assert (second.returncode, second.stdout) == (1, ""), second
     assert f'the {in_use} "{device if in_use == "device" else record}" is in use' in second.stderr
     assert not select.select([gantry.line for gantry in gantries], [], [], 0)[0]
-    assert before == (record and record.read_bytes())
+    assert bytes_in(record) == before
 
 
 def check_second_run_at_fifth_peg(demo, folder):
@@ -210,6 +216,76 @@ def check_second_run_at_fifth_peg(demo, folder):
     assert code == 0 and output.endswith("set 12 pegs\n") and len(refused) == 3, output
     assert len(gantry.holes) == 12 and sorted(gantry.standing) == sorted(gantry.holes)
     assert run_in_vain(demo, gantry, record) == (0, "the board is finished\n")
+
+
+def names_of(path, folder):
+    """Returns four names for one file, which needn't exist yet."""
+    links = pathlib.Path(tempfile.mkdtemp(dir=folder))
+    path = pathlib.Path(path)
+    (links / "folder").symlink_to(path.parent)
+    (links / "near").symlink_to(pathlib.Path("folder", path.name))
+    (links / "far").symlink_to("near")
+    return [path, pathlib.Path(os.path.relpath(path)), links / "folder" / path.name, links / "far"]
+
+
+def check_second_runs_at_every_frame(demo, folder):
+    """The first run starts a board or finishes one, and each run may use any name."""
+    for case in range(8):
+        other, record = Gantry(), pathlib.Path(folder, f"shared{case}")
+        gantry = Gantry() if case < 4 else kill_at_fifth_peg(demo, record)
+        devices, records = names_of(gantry.path, folder), names_of(record, folder)
+        gantry.path, unused = devices[case % 4], pathlib.Path(folder, "unused")
+
+        def try_second_runs():
+            name = gantry.frame_count % 4
+            expect_refusal(demo, devices[name], None, "device", [gantry])
+            expect_refusal(demo, devices[name], unused, "device", [gantry])
+            expect_refusal(demo, other.path, records[name], "record", [gantry, other])
+
+        code, output = run(demo, gantry, 3, records[case % 4], "y\n", try_second_runs)
+        assert code == 0 and sorted(gantry.standing) == sorted(gantry.holes), output
+
+
+def check_second_run_during_question(demo, folder):
+    other, record = Gantry(), pathlib.Path(folder, "asking")
+    gantry = kill_at_fifth_peg(demo, record)
+    command = command_for(demo, gantry.path, 12, record, "10m")
+    with subprocess.Popen(command, stdin=subprocess.PIPE, stdout=subprocess.PIPE) as first:
+        try:
+            assert select.select([gantry.line], [], [], 30)[0]
+            os.write(gantry.line, gantry.reply_to(os.read(gantry.line, 15)))
+            assert any(b"standing?" in line for line in first.stdout)
+            expect_refusal(demo, gantry.path, None, "device", [gantry])
+            expect_refusal(demo, other.path, record, "record", [gantry, other])
+        finally:
+            first.kill()
+
+
+def check_runs_that_start_together(demo, folder):
+    """Just one gets as far as its B, which has no reply. Killing it lets the next round in."""
+    gantries = [Gantry() for _ in range(6)]
+    lines = [gantry.line for gantry in gantries]
+    for turn in range(30):
+        record = pathlib.Path(folder, f"together{turn // 4}")
+        runs = []
+        for gantry in gantries:
+            device, kept = (gantry.path, record) if turn % 2 else (gantries[0].path, None)
+            command = command_for(demo, device, 12, kept, "10m")
+            runs.append(subprocess.Popen(command, stdout=subprocess.PIPE, stderr=subprocess.PIPE))
+
+        try:
+            deadline = time.monotonic() + 30
+            while sum(each.poll() is None for each in runs) > 1 and time.monotonic() < deadline:
+                time.sleep(0.01)
+
+            refused = sum(each.poll() == 1 and b"in use" in each.stderr.read() for each in runs)
+            assert refused == len(runs) - 1, f"{refused} of {len(runs)} were refused"
+            sent = [os.read(line, 4096) for line in select.select(lines, [], [], 30)[0]]
+            assert [len(frames) for frames in sent] == [15], sent
+        finally:
+            for each in runs:
+                each.kill()
+                each.communicate()
 
 
 def check_runs_side_by_side(demo, folder):
@@ -260,3 +336,6 @@ with tempfile.TemporaryDirectory() as folder:
     check_records(demo, folder)
     check_runs_side_by_side(demo, folder)
     check_second_run_at_fifth_peg(demo, folder)
+    check_second_runs_at_every_frame(demo, folder)
+    check_second_run_during_question(demo, folder)
+    check_runs_that_start_together(demo, folder)
