@@ -26,6 +26,7 @@ None.
 14. A brush changes neither the holes and pegs that a job makes, nor their order.
 15. A job without a brush sends the same commands, and keeps the same record, as before there were
     brushes.
+16. Two runs of the demo never use one device or one record at once.
 
 ## Other rules
 - A peg that's listed twice, or that's listed and already standing, is an overlap, and isn't skipped.
@@ -54,3 +55,7 @@ None.
   record, and one that can't be read is an error.
 - The demo exits with 0 for a finished record, with 1 for a damaged one or an answer other than `y` or
   `n`, and with 2 for `--record` without `--device`. It prints progress only with `--record`.
+- The demo locks the record first, so it names the record if both are in use. A finished or damaged
+  record needs no device, and is reported as such even if the device is in use.
+- A record that can't be locked, as in a read-only folder or on a disk without locks, is read but never
+  written, so its job stops with `not_recorded`.

@@ -7,7 +7,7 @@ import io
 import math { tau }
 import peg_gantry { Entry, Gantry, Job, Patience, Point, SerialLine, Stopped }
 import system
-import ./record_file
+import ./record_file { RecordFile }
 
 // Sets a ring of pegs that's 400 mm across. With no device, it only prints the commands.
 data Options {
@@ -52,22 +52,20 @@ fn main() -> u8 {
   }
 
   // This comes before the device is opened, so that a board that needs no work leaves it alone.
+  record = if options.record is some(named) { RecordFile.open(named.path()) } else { none }
   var unfinished: Stopped? = none
-  if options.record is some(record) and record_file.read(record.path()) is some(reading) {
+  if record?.read() is some(reading) {
     match take reading {
       :finished => {
         Console.print("the board is finished")
         return 0
       }
       :damaged(line) => fail error.other("the record is damaged at line {line}")
-      :interrupted(stopped) => {
-        // The report isn't printed, since it's too early to look at a peg that's in doubt.
-        Console.print("going on with the board in the record")
-        unfinished = stopped
-      }
+      :interrupted(stopped) => unfinished = stopped
     }
   }
 
+  _device_lock = lock_device(file.path())
   device = match Exec.open_stream(file.path(), :both) {
     :ok(opened) => opened
     :failed(reason) => fail io.error(file.path(), reason)
@@ -76,14 +74,16 @@ fn main() -> u8 {
   patience = Patience { reply_timeout: options.reply_timeout }
   with Gantry = SerialLine.new(device) {
     job = if unfinished is some(stopped) {
+      // The report isn't printed, since it's too early to look at a peg that's in doubt.
+      Console.print("going on with the board in the record")
       stopped.rest_of_job(ask_if_standing, patience)
     } else {
       ring(options.pegs)
     }
 
     peg_gantry.set_pegs(job, patience, entry => {
-      record = options.record else return true
-      keep(record.path(), entry)
+      kept = record else return true
+      keep(kept, entry)
     })
 
     Console.print("set {job.pegs.size.with_noun("peg", "pegs")}")
@@ -92,8 +92,19 @@ fn main() -> u8 {
   0
 }
 
-fn keep(path: Path, entry: Entry) -> Bool {
-  record_file.store(path, entry) catch e {
+// Keeps other runs off the device until the result is dropped, or the program dies. `io.lock` won't
+// do, since it makes a file in place of a device that's unplugged.
+fn lock_device(path: Path) -> io.File {
+  device = io.open_to_write(path, create: false)
+  device.lock(0s) catch io.Error { reason: :busy, .. } {
+    fail error.other("the device {path} is in use by another run")
+  }
+
+  device
+}
+
+fn keep(record: RecordFile, entry: Entry) -> Bool {
+  record.store(entry) catch e {
     Log.line("{e}")
     return false
   }

@@ -16,6 +16,11 @@ fn entries() -> List<Entry> {
   keeper.entries
 }
 
+// Each of these is a run of its own.
+fn read(path: Path) -> Reading? { RecordFile.open(path).read() }
+
+fn store(path: Path, entry: Entry) { RecordFile.open(path).store(entry) }
+
 // What the record says once the first `count` entries are stored.
 fn reading_after(all: [Entry], count: Size) -> Reading? {
   if count == 0 { return none }
@@ -49,15 +54,51 @@ test "a power cut loses no entry that was stored, and never damages the record" 
   all = entries()
   expect all[0].line.size < 512 < all[0].line.size + all[1].line.size
 
+  record = RecordFile.open("record")
   Disk.power_loss_after = each(0..4 * all.size + 4)
   var stored = 0
   for entry in all {
-    store("record", entry) catch _ { break }
+    record.store(entry) catch _ { break }
     stored += 1
   }
 
+  _ = take record
   Disk.restart(each(0..80))
   found = read("record")
   expect found == reading_after(all, stored)
     or found == reading_after(all, min(stored + 1, all.size))
+}
+
+test "a record is in use until its run ends, and no other is" {
+  name = "r".repeat(each(1, max_name_size - 1, max_name_size, 254))
+  (path, neighbor) = (system.any_path("{name}a"), system.any_path("{name}b"))
+  record = RecordFile.open(path)
+  for entry in entries() {
+    expect RecordFile.open(path) fails error.Error { .. }
+    record.store(entry)
+    store(neighbor, entry)
+  }
+
+  _ = take record
+  expect read(path) == :finished and read(neighbor) == :finished
+}
+
+test "a record that can't be locked is read, but never written" {
+  all = entries()
+  Fs.files["record"] = copy all[0].line.bytes
+  Disk.has_flock = false
+  expect store("record", each(all)) fails io.Error { reason: :unsupported, .. }
+  expect read("record") == reading_after(all, 1)
+}
+
+test "a finished record is read in a folder that's read-only" {
+  Fs.files["kept/record"] = copy entries().map(entry => entry.line).join("").bytes
+  file_details.chmod("kept", 0o555)
+  expect read("kept/record") == :finished
+}
+
+test "no lock is left beside something that isn't a file" {
+  io.make_folders("boards/record")
+  expect read("boards/record") fails io.Error { reason: :is_folder, .. }
+  expect io.list_names("boards") == ["record"]
 }

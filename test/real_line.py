@@ -193,7 +193,8 @@ def expect_refusal(demo, device, record, in_use, gantries):
     command = command_for(demo, device, 12, record)
     second = subprocess.run(command, input="y\n", capture_output=True, text=True, timeout=30)
     assert (second.returncode, second.stdout) == (1, ""), second
-    assert f'the {in_use} "{device if in_use == "device" else record}" is in use' in second.stderr
+    path = device if in_use == "device" else record
+    assert f"the {in_use} {path} is in use by another run" in second.stderr, second
     assert not select.select([gantry.line for gantry in gantries], [], [], 0)[0]
     assert bytes_in(record) == before
 
