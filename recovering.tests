@@ -67,6 +67,22 @@ test "finishing asks about the peg in doubt once a begin has its reply"
   expect sent_commands()[1..] == [:begin, :raise, :travel(left), :lower, :set_peg(left), :raise]
 }
 
+test "finishing waits for a begin's acknowledgment or refusal, even with no peg in doubt" {
+  with Gantry = each(FakeGantry.new(15), FakeGantry.new(15).jamming_at(:begin)) {
+    _ = report_in(lines[..2].join("")).rest_of_job(_ => panic("it asked"))
+    expect sent_commands() == [:begin] and Gantry.read returned :received(_)
+  }
+}
+
+test "finishing sends nothing after a jam or a keeper's failure"
+    with Gantry = FakeGantry.new(15).jamming_at(:drill(middle)) {
+  var keeper = each(FakeKeeper.new(), FakeKeeper.new().failing_at(2))
+  stopped = run_with(edit keeper, three_pegs) else panic("it stops")
+  sent = sent_commands()
+  expect stopped.rest_of_job(_ => panic("it asked")).drilled == [left]
+  expect sent_commands() == sent
+}
+
 test "finishing asks nothing while the gantry is silent"
     with Gantry = FakeGantry.new(15).dropping_acknowledgments(period: 1) {
   stopped = report_in(lines[..7].join(""))

@@ -4,6 +4,7 @@ import ./peg_gantry {
   Cause, Cell, FakeGantry, Frame, Gantry, Job, Kind, Patience, Point, Stopped, crowded_job,
   frame_in, reply_from,
 }
+import ./recording { left, middle, three_pegs }
 
 // What happens to one frame that the client writes.
 type Fate =
@@ -232,6 +233,35 @@ test "a peg isn't set twice if the next frame completes its command, which was c
   rest = rest_of(edit line, stopped)
   expect run(edit line, rest, []) is none
   expect_finished(line, one_peg)
+}
+
+test "the rest of a job waits for a drill that's still on its way" {
+  var line = line_for(three_pegs)
+  good = List.filled(three_pegs.plan().find(:drill(middle)) else panic("it drills"), Fate.answered)
+  stopped = run(edit line, three_pegs, good + [:held_up, :held_up]) else panic("it gives up")
+  expect stopped.cause == :no_reply and stopped.in_doubt is none
+
+  line.start_job([:held_up])
+  with Gantry = edit line {
+    again = stop_of_asking(stopped) else panic("it didn't wait for the gantry")
+    expect again.cause == :no_reply and again.remaining.sorted() == three_pegs.pegs
+    expect Gantry.gantry.holes == [left]
+
+    rest = again.rest_of_job(_ => panic("it asked"))
+    expect rest.pegs.sorted() == three_pegs.pegs and rest.drilled == [left]
+  }
+
+  expect line.sent.map(frame => frame.command) == [:begin, :begin]
+  expect line.gantry.holes == [left, middle]
+  expect line.heard.last() == Frame { ..line.sent[1], kind: :acknowledged }
+}
+
+fn stop_of_asking(stopped: Stopped) -> Stopped? {
+  _ = stopped.rest_of_job(_ => panic("it asked"), Patience { max_tries: 1 }) catch again {
+    return again
+  }
+
+  none
 }
 
 // A job that took these replies for its own would get one command further than the job before it.
