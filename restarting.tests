@@ -1,10 +1,11 @@
 // Jobs that stop, and the jobs that follow them on the same line.
 
 import ./peg_gantry {
-  Cause, Cell, FakeGantry, Frame, Gantry, Job, Kind, Patience, Point, Stopped, crowded_job,
-  frame_in, reply_from,
+  Cause, Cell, FakeGantry, FakeKeeper, Frame, Gantry, Job, Kind, Patience, Point, Stopped,
+  crowded_job, frame_in, reply_from,
 }
 import ./recording { left, middle, three_pegs }
+import ./recovering { report_in }
 
 // What happens to one frame that the client writes.
 type Fate =
@@ -369,6 +370,33 @@ test "whatever happens to a peg's command, the rest of the job starts from the r
   rest = rest_of(edit line, stopped, later_trouble)
   line.let_requests_arrive()
   expect rest.standing == line.gantry.standing
+}
+
+type EntryOfTwoPegs = Int where 2 <= it <= 8
+
+test "once the rest of a job is returned, nothing on the line can still move the gantry" (
+  trouble: ShortTrouble,
+  max_tries: FewTries,
+  failing_entry: EntryOfTwoPegs?,
+  is_from_record: Bool,
+  later_trouble: ShortTrouble,
+) {
+  for good in 0..two_pegs.plan().size {
+    var line = line_for(two_pegs), keeper = FakeKeeper.new()
+    if failing_entry is some(number) { keeper = keeper.failing_at(number) }
+    line.start_job(List.filled(good, Fate.answered) + trouble)
+    with Gantry = edit line {
+      peg_gantry.set_pegs(two_pegs, Patience { max_tries }, entry => keeper.store(entry))
+    } catch Stopped(stopped) {
+      report = if is_from_record { report_in(keeper.record) } else { stopped }
+      _ = rest_of(edit line, report, later_trouble)
+
+      done = line.gantry.carried_out.size
+      line.gantry.clear_jam()
+      line.let_requests_arrive()
+      expect line.gantry.carried_out[done..].all(command => command is :begin)
+    }
+  }
 }
 
 test "replies that arrive during a later job never hurry it, stop it or falsify its report" (

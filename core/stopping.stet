@@ -85,6 +85,10 @@ pub fn Stopped.rest_of_job<E>(
 ) -> Job fails Stopped | E uses Gantry, Random, tasks {
   spec is_there = @in_doubt is some(peg) and is_standing(peg)
 
+  // Once it returns, the gantry has replied to the last command that the stopped job sent, or to
+  // one that came after it. A keeper stops a job only between two commands.
+  claim if succeeds { @cause is :refused(_) | :not_recorded or catch_up returned _ }
+
   // It asks only once the gantry has replied to that peg's command, or to one that came after it.
   claim before ask(_, _) { @cause is :refused(_) or catch_up returned _ }
 
