@@ -27,6 +27,8 @@ None.
 15. A job without a brush sends the same commands, and keeps the same record, as before there were
     brushes.
 16. Two runs of the demo never use one device or one record at once.
+17. On a line that keeps its order, once `rest_of_job` has returned the job that finishes a board,
+    nothing that the stopped job sent can still move the gantry.
 
 ## Other rules
 - A peg that's listed twice, or that's listed and already standing, is an overlap, and isn't skipped.
@@ -36,7 +38,7 @@ None.
   matters, the caller has to add that to `peg_radius`, which also keeps the pegs further apart.
 - A job raises the head before its first travel, and again when it's done, even if it has no pegs.
 - After a stop, `set_pegs` sends nothing more, so the head may be left lowered. A frame that it had
-  already sent may still reach the gantry, and move it.
+  already sent may still reach the gantry and move it, until `rest_of_job` has returned.
 - A `reply_timeout` of 0 sends nothing, and stops the job with `no_reply`.
 - The client doesn't know the size of the bed. A peg that's out of reach stops the job when the
   gantry refuses the travel. That's before any peg is set if the job drills that peg's hole, but

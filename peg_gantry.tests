@@ -632,18 +632,27 @@ test "a hole whose drill went unanswered is drilled again" {
 
 test "if the gantry stays silent, the rest of a job asks nothing and gives the same report"
     with Gantry = FakeGantry.new(radius).dropping_acknowledgments(period: 1) {
-  stopped = stopped_at(:set_peg(right), :canceled)
+  command = each(Command.set_peg(right), Command.drill(right))
+  stopped = stopped_at(command, :canceled)
   patience = Patience { max_tries: 3 }
-  expected = stopped_at(:set_peg(right), :no_reply)
+  expected = stopped_at(command, :no_reply)
   expect stopped.rest_of_job(_ => panic("it asked"), patience) fails expected
   expect sent_frames().map(frame => frame.command) == [:begin, :begin, :begin]
 }
 
-test "the rest of a job sends nothing after a refusal, or if no peg is in doubt" {
-  stopped =
-    each(stopped_at(:set_peg(right), :refused(:jammed)), stopped_at(:drill(right), :no_reply))
+test "the rest of a job sends nothing after a refusal or a keeper's failure, and else one begin" {
+  (cause, begins) = each(
+    (Cause.refused(:jammed), 0),
+    (Cause.not_recorded, 0),
+    (Cause.no_reply, 1),
+    (Cause.disconnected, 1),
+    (Cause.canceled, 1),
+    (Cause.interrupted, 1),
+  )
+
+  stopped = stopped_at(each(:set_peg(right), :drill(right)), cause)
   expect stopped.rest_of_job(_ => false).pegs.sorted() == [left, right]
-  expect Gantry.write never called
+  expect sent_frames().map(frame => frame.command) == List.filled(begins, Command.begin)
 }
 
 test "whatever is lost or late, no peg is struck or set twice, and the report is true" {

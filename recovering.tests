@@ -108,7 +108,7 @@ test "a hole whose entry was cut short is drilled again" {
   expect stopped.cause == :interrupted and stopped.placed.is_empty() and stopped.in_doubt is none
 
   rest = stopped.rest_of_job(_ => panic("it asked"))
-  expect Gantry.write never called
+  expect sent_commands() == [:begin]
   expect rest.plan().filter(command => command is :drill(_) | :set_peg(_))
     == [:drill(middle), :drill(right), :set_peg(right), :set_peg(middle), :set_peg(left)]
 }

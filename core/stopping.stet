@@ -24,6 +24,7 @@ pub type Stopped {
   // Each of the job's pegs is in exactly one of the three, and nothing else is.
   claim is_permutation(@placed + as_list(@in_doubt) + @remaining, @job.pegs)
   claim has_room(@job)
+  claim @cause is not :not_recorded or @in_doubt is none
 
 spec fn as_list(peg: Point?) -> [Point] {
   if peg is some(place) { [place] } else { [] }
@@ -75,6 +76,12 @@ fn hole_drilled_by(command: Command) -> Point? {
   if command is :drill(hole) { hole } else { none }
 }
 
+// Whether the job may have sent a command that the gantry hasn't dealt with yet.
+table may_be_unanswered(cause: Cause) -> Bool {
+  :refused(_) or :not_recorded                            => false
+  :no_reply or :disconnected or :canceled or :interrupted => true
+}
+
 // Returns the job that finishes the board. If a peg is in doubt, it asks `is_standing` about that.
 // A command that got no reply may still be on its way, so it first waits for the gantry to catch
 // up. If that fails, it asks nothing, and gives the same report with the new cause.
@@ -92,8 +99,8 @@ pub fn Stopped.rest_of_job<E>(
   // It asks only once the gantry has replied to that peg's command, or to one that came after it.
   claim before ask(_, _) { @cause is :refused(_) or catch_up returned _ }
 
-  // It sends nothing else, and nothing at all unless a peg's command went unanswered.
-  claim before catch_up(_) { @in_doubt is not none and @cause is not :refused(_) }
+  // It sends nothing else, and nothing at all after a refusal or a keeper's failure.
+  claim before catch_up(_) { @cause is not :refused(_) | :not_recorded }
   claim never uses Gantry except [catch_up, is_standing]
 
   // No peg is lost or repeated, whatever the answer about the one in doubt.
@@ -117,6 +124,10 @@ pub fn Stopped.rest_of_job<E>(
   // That job is never refused for an overlap.
   claim if succeeds { has_room(result) }
 
+  if may_be_unanswered(@cause) {
+    catch_up(patience) catch cause { fail Stopped { ..self, cause } }
+  }
+
   var rest = Job {
     ..@job,
     pegs: @remaining,
@@ -125,10 +136,6 @@ pub fn Stopped.rest_of_job<E>(
   }
 
   if @in_doubt is some(peg) {
-    if @cause is not :refused(_) {
-      catch_up(patience) catch cause { fail Stopped { ..self, cause } }
-    }
-
     if ask(is_standing, peg) { rest.standing.push(peg) } else { rest.pegs.push(peg) }
   }
 
@@ -143,6 +150,7 @@ fn ask<E>(is_standing: fn(Point) -> Bool fails E, peg: Point) -> Bool fails E { 
 fn catch_up(patience: Patience) fails Cause {
   claim before send_all(commands, _, _, _) { commands == [:begin] }
   claim succeeds == (deliver returned _ or deliver failed :refused(_))
+  claim never fails Cause.not_recorded
   claim never uses Gantry except [send_all]
 
   var writer = RecordWriter.new()
