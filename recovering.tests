@@ -49,6 +49,25 @@ test "a peg with only setting is in doubt, and so is one whose set lacks its new
     == "the job was interrupted, with 1 of 3 pegs set, and the one at (500, 100) may or may not be"
 }
 
+// The record's first lines, without their last bytes.
+fn cut(line_count: Size, lost_bytes: Size) -> Text {
+  whole = lines[..line_count].join("")
+  whole[..whole.size - lost_bytes]
+}
+
+test "a last line that lacks only its newline counts, even if it's the first" {
+  expect report_in(cut(5, 1)).in_doubt == right
+  expect report_in(cut(6, 1)).placed == [right] and report_in(cut(6, 1)).in_doubt is none
+  expect report_in(cut(1, 1)).remaining == three_pegs.pegs
+  expect read_record(cut(11, 1)) == :finished
+}
+
+test "a last line that lacks more than its newline doesn't count" {
+  expect report_in(cut(5, 2)).in_doubt is none
+  expect report_in(cut(5, 2)).rest_of_job(_ => panic("it asked")).drilled == three_pegs.pegs
+  expect read_record(cut(1, 2)) == :damaged(1)
+}
+
 test "a job that jammed reads as interrupted too"
     with Gantry = FakeGantry.new(15).jamming_at(:travel(middle)) {
   var keeper = FakeKeeper.new()

@@ -174,6 +174,14 @@ def check_records(demo, folder):
     assert code == 0 and output.endswith("set 8 pegs\n"), output
     assert len(gantry.holes) == 12 and sorted(gantry.standing) == sorted(gantry.holes)
 
+    # The record has lost its last newline.
+    record = pathlib.Path(folder, "trimmed")
+    gantry = kill_at_fifth_peg(demo, record)
+    record.write_bytes(record.read_bytes().rstrip())
+    code, output = run(demo, gantry, 12, record, "y\n")
+    assert code == 0 and question in output and output.endswith("set 7 pegs\n"), output
+    assert sorted(gantry.standing) == sorted(gantry.holes)
+
     gantry = Gantry()
     code, output = run(demo, gantry, 12, pathlib.Path(folder, "missing", "record"))
     assert code == 1 and "the record couldn't be kept, with 0 of 12 pegs set" in output, output
