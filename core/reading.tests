@@ -1,3 +1,4 @@
+import crc
 import ./record { record_of }
 
 const one_peg = Job { pegs: [left], peg_radius: radius, standing: [middle] }
@@ -39,4 +40,43 @@ test "a record is read whatever order its pegs were set in" {
   :interrupted(stopped) = read_record(record_of(events)) else panic("it's unfinished")
   expect stopped.placed == [first] and stopped.remaining == [second]
   expect stopped.drilled == [first, second]
+}
+
+test "losing its last newline never changes what a record says" (
+  cells: List<(Cell, Cell, Bool)>,
+  brush: Brush?,
+) {
+  job = Job { ..crowded_job(cells), brush }
+  var stored = ""
+  with Gantry = FakeGantry.new(radius, job.standing) {
+    set_pegs(job, keeper: entry => {
+      stored.add(entry.line)
+      expect read_record(stored.trim_suffix("\n")) == read_record(stored)
+      true
+    }) catch BlockedBrush(_) {}
+  }
+}
+
+// Its checksum is right, whatever it says.
+fn line_after(earlier: [Event], text: [u8]) -> List<u8> {
+  texts = record_of(earlier).lines().map(line => line.cut_last(' ').0)
+  concat([text, " {Int(crc.crc32(crc.crc32(0, texts.join("")), text)).hex(8)}"])
+}
+
+test "a last line with the right checksum says the same without its newline, even if it's damage" (
+  event: Event,
+  noise: List<u8>,
+) {
+  events: List<Event> = [:job(one_peg), :drilled(left), :setting(left), :set(left), :finished]
+  earlier = events[..each(0..=events.size)]
+  texts: List<List<u8>> = [
+    copy record_of([event]).bytes.cut_last(' ').0,
+    noise.filter(byte => byte != '\n'),
+    copy "drilled 0100,100".bytes,
+  ]
+
+  for text in texts {
+    trimmed = concat([record_of(earlier), line_after(earlier, text)])
+    expect read_record(trimmed) == read_record(concat([trimmed, "\n"]))
+  }
 }
