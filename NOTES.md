@@ -29,6 +29,8 @@ None.
 16. Two runs of the demo never use one device or one record at once.
 17. On a line that keeps its order, once `rest_of_job` has returned the job that finishes a board,
     nothing that the stopped job sent can still move the gantry.
+18. Losing only its last newline never changes what a record says. The exception is a last line whose
+    checksum is wrong: with its newline it's damage, and without it, it counts as cut short.
 
 ## Other rules
 - A peg that's listed twice, or that's listed and already standing, is an overlap, and isn't skipped.

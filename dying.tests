@@ -89,10 +89,12 @@ fn run(edit line: Line, edit keeper: FakeKeeper, first_job: Job, death: Death?) 
   questions
 }
 
-// The holes that have a whole line in the record. This doesn't trust the package's reader.
+// The holes that have a line in the record, with all eight digits of its checksum. This doesn't
+// trust the package's reader.
 fn holes_listed(job: Job, record: [u8]) -> List<Point> {
-  (whole_lines, _) = record.cut_last('\n')
-  job.pegs.filter(peg => whole_lines.contains("\ndrilled {peg.x},{peg.y} "))
+  job.pegs.filter(peg => {
+    record.cut_bytes("\ndrilled {peg.x},{peg.y} ").1 is some(after) and after.size >= 8
+  })
 }
 
 fn expect_to_finish(job: Job, deaths: [Death], loses_every: Period? = none) {
@@ -115,7 +117,8 @@ fn expect_to_finish(job: Job, deaths: [Death], loses_every: Period? = none) {
 fn deaths_of_three_pegs() -> List<Death> {
   var deaths = List<Death>()
   for number in 1..=11 {
-    for stored in [0, 99, 100] { deaths.push(:in_entry(number, stored)) }
+    // With 99, the entry lacks only its newline.
+    for stored in [0, 90, 99, 100] { deaths.push(:in_entry(number, stored)) }
   }
 
   for number in 1..=three_pegs.plan().size {

@@ -41,8 +41,8 @@ test "a whole record reads as finished, even with the start of another line afte
   expect read_record(lines.join("") + each("", "set 1")) == :finished
 }
 
-test "a peg with only setting is in doubt, and so is one whose set lacks its newline" {
-  stopped = report_in(lines[..7].join("") + each("", lines[7].trim_end()))
+test "a peg with only setting is in doubt, and so is one whose set was cut short" {
+  stopped = report_in(each(cut(7, 0), cut(8, 2)))
   expect stopped.cause == :interrupted
   expect stopped.placed == [right] and stopped.in_doubt == middle and stopped.remaining == [left]
   expect "{stopped}"
@@ -157,5 +157,5 @@ test "a record is damaged at the second copy of a line that's repeated" {
 
 test "a record without a whole first line is damaged there" {
   first = lines[0]
-  expect read_record(first[..each(0, first.size / 2, first.size - 1)]) == :damaged(1)
+  expect read_record(first[..each(0, first.size / 2, first.size - 2)]) == :damaged(1)
 }

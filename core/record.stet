@@ -48,8 +48,10 @@ pub fn RecordWriter.entry_for(edit self, event: Event) -> Entry {
   // The checksum covers the earlier lines too, so a line is only good in its own place.
   text = text_of(event)
   @checksum = crc.crc32(@checksum, text)
-  Entry { event, line: "{text} {Int(@checksum).hex(8)}\n", progress: @progress }
+  Entry { event, line: "{text} {checksum_text(@checksum)}\n", progress: @progress }
 }
+
+fn checksum_text(checksum: u32) -> Text { Int(checksum).hex(8) }
 
 fn progress_at_start(job: Job) -> Progress {
   drilled = Set.of(job.drilled)
@@ -83,22 +85,26 @@ fn places_text(places: [Point]) -> Text { places.map(place_text).join(";") }
 fn place_text(place: Point) -> Text { "{place.x},{place.y}" }
 
 // Returns each line's event, or none for a line that isn't as it would have been written after
-// those before it. A last line that lacks its newline is left out.
+// those before it. A last line that lacks its newline is left out, unless its checksum is right.
 pub fn events_in(bytes: [u8]) -> List<Event?> {
   var writer = RecordWriter.new(), events = List<Event?>(), rest = bytes[..]
   while rest.find('\n') is some(end) {
-    line = rest[..end + 1]
+    events.push(event_in(rest[..end + 1], edit writer))
     rest = rest[end + 1..]
+  }
 
-    // Writing the line again checks its checksum, and all else that parsing it passed over.
-    if parse_event(line) is some(event) and writer.entry_for(event).line.bytes == line {
-      events.push(event)
-    } else {
-      events.push(none)
-    }
+  (text, checksum) = rest.cut_last(' ')
+  if checksum == checksum_text(crc.crc32(writer.checksum, text)).bytes {
+    events.push(event_in(concat([rest, "\n"]), edit writer))
   }
 
   events
+}
+
+// Writing the line again checks its checksum, and all else that parsing it passed over.
+fn event_in(line: [u8], edit writer: RecordWriter) -> Event? {
+  event = try parse_event(line)
+  if writer.entry_for(event).line.bytes == line { event } else { none }
 }
 
 fn parse_event(line: [u8]) -> Event? {

@@ -59,15 +59,15 @@ test "any events read back as they were written" (events: List<Event>) {
   expect events_in(record_of(events)) == events.map(event => some(event))
 }
 
-test "a record that's cut anywhere has the events of its whole lines" {
+test "a record that's cut anywhere has the events of the lines whose checksums are whole" {
   for size in 0..=sample_record.size {
     kept = sample_record.bytes[..size]
-    whole_lines = kept.count(byte => byte == '\n')
+    whole_lines = sample_record.bytes.first_items(size + 1).count(byte => byte == '\n')
     expect events_in(kept) == sample_events[..whole_lines].map(event => some(event))
   }
 }
 
-// The last newline is left alone, since a line without it counts as cut short.
+// The last newline is left alone, since a line that ends in another byte counts as cut short.
 test "any bit that's flipped spoils its own line, and none before it" {
   for position in 0..sample_record.size - 1 {
     line = sample_record.bytes[..position].count(byte => byte == '\n')
@@ -75,6 +75,17 @@ test "any bit that's flipped spoils its own line, and none before it" {
       var bytes = copy sample_record.bytes
       bytes[position] ^= u8(1 << bit)
       expect events_in(bytes).find_where(event => event is none) == line
+    }
+  }
+}
+
+test "a last line with no newline is left out if any bit of it is flipped" {
+  trimmed = sample_record.trim_end()
+  for position in trimmed.size - "finished 1e00a6a4".size..trimmed.size {
+    for bit in 0..8 {
+      var bytes = copy trimmed.bytes
+      bytes[position] ^= u8(1 << bit)
+      expect events_in(bytes) == sample_events[..6].map(event => some(event))
     }
   }
 }
