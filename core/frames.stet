@@ -132,7 +132,12 @@ pub fn FrameReader.push(edit self, bytes: [u8]) {
   // It keeps no more used bytes than unused ones.
   claim @at <= @pending.size - @at
 
-  self = FrameReader { pending: concat([@pending[@at..], bytes]) }
+  // Dropping the used bytes copies the others, so that waits until they're at least half.
+  if @at >= @pending.size - @at {
+    self = FrameReader { pending: concat([@pending[@at..], bytes]) }
+  } else {
+    @pending.extend(bytes)
+  }
 }
 
 // Returns the next undamaged frame, or none if that takes more bytes.
