@@ -507,7 +507,8 @@ test "a canceled job sends nothing more"
   expect Gantry.write.calls.size == 2
 }
 
-fn stop_of(job: Job, patience: Patience = Patience {}) -> Stopped? {
+pub fn stop_of(job: Job, patience: Patience = Patience {}) -> Stopped?
+    fails BlockedBrush | Overlap {
   set_pegs(job, patience) catch Stopped(stopped) { return stopped }
   none
 }
