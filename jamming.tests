@@ -1,7 +1,7 @@
 // Fakes that are told to fail more than once.
 
-import ./peg_gantry { Command, FakeGantry, Gantry, Job, stop_of }
-import ./recording { left, middle, three_pegs }
+import ./peg_gantry { Command, FakeGantry, FakeKeeper, Frame, Gantry, Job, reply_from, stop_of }
+import ./recording { left, middle, run_with, three_pegs }
 
 // Finishes the board, clearing each jam, and returns the stops on the way.
 fn stops_of(edit gantry: FakeGantry, job: Job) -> List<Text> {
@@ -36,4 +36,62 @@ test "a jam that's named twice happens twice" {
     == ["the gantry jammed, with 0 of 3 pegs set", "the gantry jammed, with 0 of 3 pegs set"]
 
   expect gantry.holes == three_pegs.pegs and gantry.standing.sorted() == three_pegs.pegs
+}
+
+// With so few commands, a step often sends one that was named.
+type Few = Int where 0 <= it < 3
+const commands: List<Command> = [:begin, :raise, :travel(left)]
+
+type Step = name(Few) | send(Few) | resend | clear
+
+test "each jam happens once, when its command reaches a gantry that isn't jammed" (
+  named_first: List<Few>,
+  steps: List<Step>,
+) {
+  var gantry = FakeGantry.new(15), last = Frame { kind: :request, sequence: 0, command: :begin }
+  var last_reply = reply_from(edit gantry, last.encode())
+  var waiting = [0, 0, 0], is_jammed = false
+  for step in named_first.map(which => Step.name(which)) + steps {
+    match step {
+      :name(which) => {
+        gantry = gantry.jamming_at(commands[which])
+        waiting[which] += 1
+      }
+      :send(which) => {
+        if not is_jammed and waiting[which] > 0 {
+          waiting[which] -= 1
+          is_jammed = true
+        }
+
+        sequence: u32 = if commands[which] is :begin { 0 } else { last.sequence + 1 }
+        last = Frame { kind: :request, sequence, command: commands[which] }
+        last_reply = reply_from(edit gantry, last.encode())
+        expect last_reply.kind == if is_jammed { :refused(:jammed) } else { :acknowledged }
+      }
+      // A `:begin` is never a resend.
+      :resend => if last.command is not :begin {
+        expect reply_from(edit gantry, last.encode()) == last_reply
+      }
+      :clear => {
+        gantry.clear_jam()
+        is_jammed = false
+      }
+    }
+
+    expect gantry.is_jammed == is_jammed
+  }
+}
+
+type EarlyEntry = Int where 1 <= it <= 12
+
+test "the fake keeper fails at each entry that's named, and at no other" (named: List<EarlyEntry>) {
+  var keeper = FakeKeeper.new(), failed_at = List<Int>()
+  for number in named { keeper = keeper.failing_at(number) }
+
+  while keeper.entries.size < 12 {
+    stop = with Gantry = FakeGantry.new(15) { run_with(edit keeper, three_pegs) }
+    if stop is not none { failed_at.push(keeper.entries.size) }
+  }
+
+  expect failed_at == Set.of(named).keys().sorted()
 }
