@@ -26,7 +26,7 @@ pub type FakeGantry {
   corrupt_requests: Fault = Fault {},
   corrupt_replies: Fault = Fault {},
   dropped_acknowledgments: Fault = Fault {},
-  jams_at: Command? = none,
+  jams_to_come: List<Command> = [],  // A command that was named twice is here twice.
 }
 
 // A fault with a period of 3 hits every third frame, and one with a period of 1 hits them all.
@@ -63,15 +63,15 @@ pub fn FakeGantry.dropping_acknowledgments(take self, period: Period) -> FakeGan
   FakeGantry { ..self, dropped_acknowledgments: Fault { period } }
 }
 
-// It jams when it's given this command, and then refuses every command until `clear_jam`.
+// Adds one jam, which happens when it's given this command and isn't jammed already. It then
+// refuses every command until `clear_jam`.
 pub fn FakeGantry.jamming_at(take self, command: Command) -> FakeGantry {
-  FakeGantry { ..self, jams_at: command }
+  @jams_to_come.push(command)
+  self
 }
 
-pub fn FakeGantry.clear_jam(edit self) {
-  @is_jammed = false
-  @jams_at = none
-}
+// The jams that haven't happened yet are still to come.
+pub fn FakeGantry.clear_jam(edit self) { @is_jammed = false }
 
 pub FakeGantry is Gantry {
   fn write(edit self, bytes: [u8]) -> Gantry.write {
@@ -109,7 +109,10 @@ fn FakeGantry.reply_to(edit self, request: Frame) -> Frame {
   answer = @responder.answer(request, @refusal(request.command))
   match answer.action {
     :carry_out => @carry_out(request.command)
-    :refuse => if request.command == @jams_at { @is_jammed = true }
+    :refuse => if not @is_jammed and @jams_to_come.find(request.command) is some(jam) {
+      _ = @jams_to_come.remove(jam)
+      @is_jammed = true
+    }
     :skip => {}
   }
 
@@ -117,7 +120,7 @@ fn FakeGantry.reply_to(edit self, request: Frame) -> Frame {
 }
 
 fn FakeGantry.refusal(self, command: Command) -> Refusal? {
-  if @is_jammed or command == @jams_at { return :jammed }
+  if @is_jammed or @jams_to_come.has(command) { return :jammed }
 
   match command {
     :travel(to) if to.x > @far_corner.x or to.y > @far_corner.y => :out_of_reach
@@ -169,27 +172,25 @@ fn FakeGantry.sweep_to(edit self, to: Point) {
 pub type FakeKeeper {
   pub readonly record: List<u8>,
   pub readonly entries: List<Entry> = [],  // All that it was given, by any job, stored or not.
-  failure: KeeperFailure? = none,
+  failures: Map<Int, Size> = Map(),  // How many bytes it stores of each entry that it fails at.
 }
 
 pub type EntryNumber = Int where it >= 1
 
-type KeeperFailure { entry_number: Int, after_bytes: Size }
-
 // `record` is what it holds at first.
 pub fn FakeKeeper.new(record: [u8] = []) -> FakeKeeper { FakeKeeper { record } }
 
-// It fails once, at this entry, where 1 is the next that it's given. It first stores up to
+// Adds one failure, at this entry, where 1 is the next that it's given. It first stores up to
 // `after_bytes` of that entry, or for a `job` entry, all of it or none.
 pub fn FakeKeeper.failing_at(take self, entry: EntryNumber, after_bytes: Size = 0) -> FakeKeeper {
-  failure = KeeperFailure { entry_number: @entries.size + entry, after_bytes }
-  FakeKeeper { ..self, failure }
+  @failures[@entries.size + entry] = after_bytes
+  self
 }
 
 pub fn FakeKeeper.store(edit self, entry: Entry) -> Bool {
   @entries.push(entry)
-  if @failure is some(failure) and failure.entry_number == @entries.size {
-    @write(entry, failure.after_bytes)
+  if @failures.get(@entries.size) is some(after_bytes) {
+    @write(entry, after_bytes)
     return false
   }
 

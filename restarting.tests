@@ -59,7 +59,7 @@ BadLine is Gantry {
     if fate is :lost | :held_up | :held_up_one_behind { return :sent }
 
     @let_requests_arrive()
-    if fate is :jams | :jams_slowly { @gantry = @gantry.jamming_at(request.command) }
+    if fate is :jams | :jams_slowly { @jam_at(request) }
 
     reply = reply_from(edit @gantry, bytes)
     if fate is :reply_lost { return :sent }
@@ -89,6 +89,14 @@ BadLine is Gantry {
 fn BadLine.may_send(self, request: Frame) -> Bool {
   previous = @sent.last() else return true
   request == previous or @heard.has(Frame { ..previous, kind: :acknowledged })
+}
+
+// A resend can't jam the gantry, and nothing can jam one that's jammed already. A jam that was
+// named for such a frame would be left over for a later job.
+fn BadLine.jam_at(edit self, request: Frame) {
+  var trial = @gantry.jamming_at(request.command)
+  _ = reply_from(edit trial, request.encode())
+  if trial.is_jammed and not @gantry.is_jammed { @gantry = @gantry.jamming_at(request.command) }
 }
 
 fn BadLine.let_requests_arrive(edit self) {
