@@ -3,6 +3,8 @@
 ## 2027-01-07, at 12b915b
 One bug, which costs only time. This review looked where the one below didn't.
 
+Since then, that bug and hazards 2 and 5 have been fixed.
+
 ### Bug: `FrameReader` takes minutes over a log that's pushed in small pieces
 - **Input.** A tool of your own has a log of the line. It pushes each piece that was read, and then
   calls `next` until that gives none. With `stet build`:
@@ -73,6 +75,9 @@ Each of these was seen. The worst is first.
 
 ## 2027-01-07, at 8f1ac36
 No bug found.
+
+Since then, hazard 1 has been fixed, and so has 2 where only the newline is lost. The owner has settled
+5 as it's built.
 
 ### For the owner to decide
 Each of these was seen, and could hurt a board. The worst is first.
