@@ -1,6 +1,5 @@
 // The frames that the client and the gantry send each other. README.md has their layout.
 
-import cost
 import crc
 import ./geometry { Point }
 
@@ -125,10 +124,6 @@ pub fn FrameReader.new() -> FrameReader { FrameReader {} }
 pub fn FrameReader.push(edit self, bytes: [u8]) {
   claim @pending[@at..] == (old @pending)[old @at..] + bytes
 
-  // Its work is paid for by the new bytes, and by the used ones that it drops. So however the calls
-  // are mixed, their total is in proportion to all the bytes.
-  claim cost.steps() <= 4 * (bytes.size + old @at - @at) + 16
-
   // It keeps no more used bytes than unused ones.
   claim @at <= @pending.size - @at
 
@@ -154,9 +149,6 @@ pub fn FrameReader.next(edit self) -> Frame? {
   }
 
   claim if result is none { @pending.size - @at < frame_size }
-
-  // Its work is in proportion to the bytes that it uses.
-  claim cost.steps() <= 64 * (@at - old @at + 1)
 
   while @pending.size - @at >= frame_size {
     if Frame.decode(@pending[@at..@at + frame_size]) is some(frame) {

@@ -10,15 +10,31 @@ fn request(number: Size) -> Frame {
 }
 
 fn main() {
-  log = List.filled_by(frame_count, number => request(number).encode()).join([])
-  var reader = FrameReader.new(), found = List<Frame>()
-  start = Clock.monotonic()
-  for piece in log.chunks(1) { reader.push(piece) }
-  while reader.next() is some(frame) { found.push(frame) }
-
-  took = Clock.monotonic() - start
-  Console.print("found {found.size.with_commas()} frames in {took}")
-  if found != List.filled_by(frame_count, request) or took >= 1s {
-    fail error.other("those are the wrong frames, or it took a second or more")
+  frames = List.filled_by(frame_count, request)
+  log = frames.flat_map(frame => frame.encode())
+  for piece_size in [log.size, 4096, 31, 16, 15, 14, 1] {
+    // Taking too few leaves the reader with used bytes and a backlog at once.
+    for pushes_per_take in [log.size + 1, 1000, 30, 2, 1] {
+      start = Clock.monotonic()
+      found = read_log(log, piece_size, pushes_per_take)
+      took = Clock.monotonic() - start
+      Console.print("pieces of {piece_size}, taking a frame after every {pushes_per_take}: {took}")
+      if found != frames or took >= 1s {
+        fail error.other("those are the wrong frames, or it took a second or more")
+      }
+    }
   }
+}
+
+// The frames that aren't taken on the way are taken at the end.
+fn read_log(log: [u8], piece_size: Int, pushes_per_take: Int) -> List<Frame> {
+  var reader = FrameReader.new(), found = List<Frame>(), pushes = 0
+  for piece in log.chunks(piece_size) {
+    reader.push(piece)
+    pushes += 1
+    if pushes % pushes_per_take == 0 and reader.next() is some(frame) { found.push(frame) }
+  }
+
+  while reader.next() is some(frame) { found.push(frame) }
+  found
 }
