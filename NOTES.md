@@ -8,28 +8,24 @@ None.
 2. Encoding and then decoding any frame gives it back unchanged.
 3. A travel at drilling height never passes within a peg's radius of a standing peg.
 4. Each peg is set exactly once, even after resends, in a hole that was drilled or given as drilled.
+   Finishing a board from its record keeps to that and strikes no peg, wherever and however often the
+   program died, even within an entry.
 5. No command is sent before the previous one is acknowledged.
-6. A refusal stops the job, and the caller is told truly which pegs were set.
+6. A refusal or a keeper's failure stops the job. Nothing more is sent, and the caller is told truly
+   which pegs were set.
 7. On a line that keeps its order, a reply to an earlier job, however late, never makes a job send a
    command, stop, or misreport a peg. The only exception is two jobs that draw the same id.
-8. However often a board is stopped and finished by `rest_of_job`, no hole is drilled again once its
-   drilling was acknowledged. A report that's read from a record knows only the holes that the record
-   lists, so there rule 10 applies.
-9. Wherever and however often the program dies, even within an entry, finishing the board from its
-   record sets each peg exactly once and strikes none.
-10. Each death costs at most one question and one hole drilled again, and never a hole that the record
-    lists.
-11. A keeper that works changes none of the commands that a job sends.
-12. Each entry is stored before another frame is sent. A keeper that fails stops the job, nothing more
-    is sent, and the stop report is still true.
-13. A job with a brush never drills more than N holes without a visit. Each job counts its own holes.
-14. A brush changes neither the holes and pegs that a job makes, nor their order.
-15. A job without a brush sends the same commands, and keeps the same record, as before there were
-    brushes.
-16. Two runs of the demo never use one device or one record at once.
-17. On a line that keeps its order, once `rest_of_job` has returned the job that finishes a board,
+8. However often a board is stopped and finished by `rest_of_job`, no hole that the report knows of is
+   drilled again. A job's report knows every hole whose drilling was acknowledged, and a record's knows
+   those that it lists, so each death costs at most one hole drilled again, and one question.
+9. Each entry is stored before another frame is sent, and a keeper that works changes none of the
+   commands that a job sends.
+10. A job with a brush never drills more than N holes without a visit. Each job counts its own holes.
+11. A brush changes neither the holes and pegs that a job makes, nor their order.
+12. Two runs of the demo never use one device or one record at once.
+13. On a line that keeps its order, once `rest_of_job` has returned the job that finishes a board,
     nothing that the stopped job sent can still move the gantry.
-18. Losing only its last newline never changes what a record says. The exception is a last line whose
+14. Losing only its last newline never changes what a record says. The exception is a last line whose
     checksum is wrong: with its newline it's damage, and without it, it counts as cut short.
 
 ## Other rules
@@ -45,7 +41,7 @@ None.
 - The client doesn't know the size of the bed. A peg that's out of reach stops the job when the
   gantry refuses the travel. That's before any peg is set if the job drills that peg's hole, but
   may be later for one that's in `drilled`. A brush that's out of reach stops it at the first visit.
-- Lowering the head at the brush counts as a visit, so rule 3 never has to give way to rule 13.
+- Lowering the head at the brush counts as a visit, so rule 3 never has to give way to rule 10.
 - A job that drills N holes or fewer makes no visit, so its brush may be anywhere.
 - The brush may be at or near one of the job's own pegs, since every visit comes before any is set.
 - A job that has both an overlap and a blocked brush is refused for the overlap.
