@@ -192,6 +192,27 @@ test "the job that finishes a board after a jam counts its own holes"
   expect Gantry.standing == job.pegs.reversed()
 }
 
+test "stops that come often enough keep the head from ever visiting the brush" {
+  pegs = List.filled_by(8, i => at(u16(100 + 100 * i), 100))
+  var job = with_brush(Job { pegs, peg_radius: 15 }, 3), gantry = FakeGantry.new(15)
+  expect job.plan().count(command => command == :travel(brush_place)) == 2
+
+  jams = [at(300, 100), at(500, 100), at(700, 100)]
+  for hole in jams { gantry = gantry.jamming_at(:drill(hole)) }
+  with Gantry = edit gantry {
+    for _ in jams {
+      stopped = stop_of(job)
+      Gantry.clear_jam()
+      job = stopped.rest_of_job(_ => panic("it asked"))
+    }
+
+    set_pegs(job)
+  }
+
+  expect gantry.holes == pegs and gantry.standing.sorted() == pegs
+  expect not gantry.carried_out.has(:travel(brush_place))
+}
+
 test "the job that finishes a board from its record counts its own holes" {
   lines = lines_kept_by(with_brush(three_pegs, 1))
   expect report_in(lines[..2].join("")).rest_of_job(_ => panic("it asked")).plan()

@@ -670,3 +670,42 @@ test "whatever is lost or late, no peg is struck or set twice, and the report is
   expect Gantry.standing.sorted() == (longer_job.pegs + [middle]).sorted()
   expect Gantry.struck.is_empty() and Gantry.forced.is_empty()
 }
+
+test "a peg that has its hole and is out of reach stops the job after another is set"
+    with Gantry = FakeGantry.new(15, holes: [at(100, 610)]).reaching(at(600, 600)) {
+  job = Job { pegs: [left, at(100, 610), at(500, 500)], peg_radius: 15, drilled: [at(100, 610)] }
+  stopped = stop_of(job) else panic("it stops")
+  expect "{stopped}" == "the gantry couldn't reach a place in the job, with 1 of 3 pegs set"
+  expect stopped.placed == [at(500, 500)] and stopped.in_doubt is none
+  expect stopped.remaining == [at(100, 610), left]
+}
+
+test "a jam at a drill leaves the head lowered there, until the next job raises it"
+    with Gantry = FakeGantry.new(15).jamming_at(:drill(at(500, 100))) {
+  stopped = stop_of(three_pegs) else panic("it jams")
+  expect sent_frames().size == 7
+  expect Gantry.head == at(500, 100) and not Gantry.is_raised
+
+  Gantry.clear_jam()
+  rest = stopped.rest_of_job(_ => panic("it asked"))
+  expect Gantry.head == at(500, 100) and not Gantry.is_raised
+  expect rest.plan()[..5] == [:begin, :raise, :travel(at(500, 100)), :lower, :drill(at(500, 100))]
+}
+
+test "a job with no time to wait for a reply sends nothing" with Gantry = FakeGantry.new(15) {
+  stopped = stop_of(three_pegs, Patience { reply_timeout: 0ms }) else panic("it gives up")
+  expect "{stopped}" == "the gantry stopped replying, with 0 of 3 pegs set"
+  expect Gantry.carried_out.is_empty()
+}
+
+test "a second period or corner replaces the fake's first" {
+  var gantry = FakeGantry.new(15)
+    .dropping_acknowledgments(period: 1)
+    .dropping_acknowledgments(period: 100)
+    .reaching(at(0, 0))
+    .reaching(at(900, 100))
+
+  with Gantry = edit gantry { set_pegs(three_pegs) }
+  expect sent_frames().size == 19
+  expect sent_frames().map(frame => frame.command) == three_pegs.plan()
+}

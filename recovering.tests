@@ -122,6 +122,18 @@ test "the job that finishes a board starts its own record, which is enough to go
   expect third.plan().filter(command => command is :drill(_) | :set_peg(_)) == [:set_peg(left)]
 }
 
+test "a board whose record lacks only its end is finished by a job with no pegs" {
+  var keeper = FakeKeeper.new().failing_at(11)
+  stopped = run_with(edit keeper, three_pegs) else panic("the keeper fails")
+  expect "{stopped}" == "the record couldn't be kept, with 3 of 3 pegs set"
+  expect "{report_in(keeper.record)}" == "the job was interrupted, with 3 of 3 pegs set"
+
+  rest = report_in(keeper.record).rest_of_job(_ => panic("it asked"))
+  expect rest.plan() == [:begin, :raise]
+  expect run_with(edit keeper, rest) is none
+  expect keeper.record.count(byte => byte == '\n') == 2 and read_record(keeper.record) == :finished
+}
+
 test "a hole whose entry was cut short is drilled again" {
   stopped = report_in(lines[0] + lines[1] + lines[2][..lines[2].size / 2])
   expect stopped.cause == :interrupted and stopped.placed.is_empty() and stopped.in_doubt is none

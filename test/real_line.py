@@ -140,6 +140,25 @@ def run_in_vain(demo, gantry, record):
     return result
 
 
+def check_plan_is_printed(demo):
+    printed = subprocess.run([demo, "--pegs", "2"], capture_output=True, text=True)
+    assert printed.returncode == 0 and printed.stdout.splitlines() == [
+        "begin",
+        "raise",
+        "travel((500, 2500))",
+        "lower",
+        "drill((500, 2500))",
+        "travel((4500, 2500))",
+        "drill((4500, 2500))",
+        "set_peg((4500, 2500))",
+        "raise",
+        "travel((500, 2500))",
+        "lower",
+        "set_peg((500, 2500))",
+        "raise",
+    ], printed
+
+
 def check_records(demo, folder):
     record = pathlib.Path(folder, "standing")
     gantry = kill_at_fifth_peg(demo, record)
@@ -225,6 +244,24 @@ def check_second_run_at_fifth_peg(demo, folder):
     assert code == 0 and output.endswith("set 12 pegs\n") and len(refused) == 3, output
     assert len(gantry.holes) == 12 and sorted(gantry.standing) == sorted(gantry.holes)
     assert run_in_vain(demo, gantry, record) == (0, "the board is finished\n")
+
+
+def check_records_while_device_is_in_use(demo, folder):
+    """A second run reads its record before it asks for the device."""
+    finished, empty, missing = (pathlib.Path(folder, name) for name in ["done", "empty", "new"])
+    assert run(demo, Gantry(), 3, finished)[0] == 0
+    empty.touch()
+    gantry = Gantry()
+
+    def try_second_runs():
+        assert run_in_vain(demo, gantry, finished) == (0, "the board is finished\n")
+        code, output = run_in_vain(demo, gantry, empty)
+        assert code == 1 and "the record is damaged at line 1" in output, output
+        expect_refusal(demo, gantry.path, missing, "device", [gantry])
+        assert not missing.exists()
+        gantry.cuts_replies = False  # Each `run` above has turned this on.
+
+    assert run(demo, gantry, 1, before_reply=try_second_runs) == (0, "set 1 peg\n")
 
 
 def names_of(path, folder):
@@ -342,7 +379,9 @@ with tempfile.TemporaryDirectory() as folder:
     # Each run of the program drew its own id.
     assert len(gantry.job_ids) == 2 and bytes(4) not in gantry.job_ids
 
+    check_plan_is_printed(demo)
     check_records(demo, folder)
+    check_records_while_device_is_in_use(demo, folder)
     check_runs_side_by_side(demo, folder)
     check_second_run_at_fifth_peg(demo, folder)
     check_second_runs_at_every_frame(demo, folder)
