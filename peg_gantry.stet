@@ -103,7 +103,7 @@ pub fn set_pegs(
       and if stopped.cause is :not_recorded {
         keep returned false
       } else {
-        deliver failed stopped.cause
+        Sender.send failed stopped.cause
       }
   }
 
@@ -111,41 +111,39 @@ pub fn set_pegs(
   // that's the command that wasn't. The gantry was never told to set one that remains.
   claim if fails Stopped(stopped) {
     every peg: Point {
-      stopped.placed.has(peg) == deliver(command: :set_peg(peg)) returned _
+      stopped.placed.has(peg) == Sender.send(command: :set_peg(peg)) returned _
     }
   }
 
   claim if fails Stopped(stopped) {
     every peg: Point {
-      (stopped.in_doubt == peg) == deliver(command: :set_peg(peg)) failed _
+      (stopped.in_doubt == peg) == Sender.send(command: :set_peg(peg)) failed _
     }
   }
 
   claim if fails Stopped(stopped) {
-    every peg in stopped.remaining { deliver(command: :set_peg(peg)) never called }
+    every peg in stopped.remaining { Sender.send(command: :set_peg(peg)) never called }
   }
 
   // A hole counts as drilled exactly when the command to drill it was acknowledged.
   claim if fails Stopped(stopped) {
     every hole: Point {
-      stopped.has_drilled(hole) == deliver(command: :drill(hole)) returned _
+      stopped.has_drilled(hole) == Sender.send(command: :drill(hole)) returned _
     }
   }
 
   // The gantry is never told to drill a hole that's there already.
-  claim before deliver(_, command, _, _, _) {
-    not (command is :drill(hole) and job.drilled.has(hole))
-  }
+  claim before Sender.send(_, command) { not (command is :drill(hole) and job.drilled.has(hole)) }
 
   // The record starts with this job, before anything is sent, and ends once all was acknowledged.
   claim before keep(event, _, _) { (event is :job(_)) == keep never called }
   claim before keep(event, _, _) { event is not :job(_) or event == :job(job) }
   claim before keep(event, _, _) { event is not :finished or send_all returned _ }
-  claim before deliver(_, _, _, _, _) { was_kept(:job(job)) }
+  claim before Sender.send(_, _) { was_kept(:job(job)) }
   claim if succeeds { was_kept(:finished) }
 
   // A keeper that fails stops the job, and is the reason that's given.
-  claim before deliver(_, _, _, _, _) { keep never returned false }
+  claim before Sender.send(_, _) { keep never returned false }
   claim fails Stopped { cause: :not_recorded, .. } == keep returned false
 
   plan = job.plan()
@@ -180,76 +178,65 @@ fn send_all(
   keeper: fn(Entry) -> Bool,
 ) fails Halt {
   // The commands go out in order, each only after all the earlier ones were acknowledged.
-  claim before deliver(sequence, command, _, _, _) {
-    sequence == deliver.calls.size and commands.get(sequence) == command and deliver never failed
+  claim before Sender.send(sender, command) {
+    sender.next_number == Sender.send.calls.size
+      and commands.get(sender.next_number) == command
+      and Sender.send never failed
   }
 
-  // A `:begin` has an id that was drawn just now, so no earlier job's reply can pass for its own.
-  // Replies keep their order, so once it has that, the earlier jobs' are all behind it.
-  claim before deliver(_, command, job_id, _, _) {
-    command is not :begin or any new_job_id() returned drawn { job_id == drawn }
-  }
-
-  claim before deliver(_, _, _, _, given) { given == patience }
-  claim succeeds == (deliver never failed and keep never returned false)
-  claim if succeeds { deliver.calls.size == commands.size }
+  claim before Sender.send(sender, _) { sender.patience == patience }
+  claim succeeds == (Sender.send never failed and keep never returned false)
+  claim if succeeds { Sender.send.calls.size == commands.size }
   claim if fails Halt { at, cause } {
-    commands_tried(at, cause) <= commands.size and deliver.calls.size == commands_tried(at, cause)
+    commands_tried(at, cause) <= commands.size
+      and Sender.send.calls.size == commands_tried(at, cause)
   }
 
   claim if succeeds {
     every command: Command {
-      deliver(command: command) returned _ == commands.has(command)
+      Sender.send(command: command) returned _ == commands.has(command)
     }
   }
 
   claim fails Halt { cause: :not_recorded, .. } == keep returned false
-  claim if fails Halt { cause, .. } { cause is :not_recorded or deliver failed cause }
+  claim if fails Halt { cause, .. } { cause is :not_recorded or Sender.send failed cause }
 
   claim if fails Halt { at, cause } {
     every command: Command {
-      deliver(command: command) returned _ == commands[..at].has(command)
-        and deliver(command: command) failed _
+      Sender.send(command: command) returned _ == commands[..at].has(command)
+        and Sender.send(command: command) failed _
           == (cause != :not_recorded and commands[at] == command)
-        and deliver(command: command) called == commands[..commands_tried(at, cause)].has(command)
+        and Sender.send(command: command) called
+          == commands[..commands_tried(at, cause)].has(command)
     }
   }
 
-  claim never uses Gantry except [deliver]
+  claim never uses Gantry except [Sender.send]
 
   // A peg that may be standing is always in the record.
-  claim before deliver(_, command, _, _, _) {
-    command is not :set_peg(peg) or was_kept(:setting(peg))
-  }
+  claim before Sender.send(_, command) { command is not :set_peg(peg) or was_kept(:setting(peg)) }
 
   // The record is never behind when a command goes out, or when they've all been acknowledged.
-  claim before deliver(_, _, _, _, _) { is_record_up_to_date() }
+  claim before Sender.send(_, _) { is_record_up_to_date() }
   claim if succeeds { is_record_up_to_date() }
 
   // It never lists work that the gantry hasn't acknowledged.
   claim before keep(event, _, _) {
     match event {
-      :drilled(hole) => deliver(command: :drill(hole)) returned _
-      :set(peg) => deliver(command: :set_peg(peg)) returned _
-      :setting(peg) => commands.get(deliver.calls.size) == :set_peg(peg)
+      :drilled(hole) => Sender.send(command: :drill(hole)) returned _
+      :set(peg) => Sender.send(command: :set_peg(peg)) returned _
+      :setting(peg) => commands.get(Sender.send.calls.size) == :set_peg(peg)
       :job(_) | :finished => false
     }
   }
 
-  // This keeps a caller's `backoff.retry` from starting the job again on a half-finished board.
-  tasks.mark_side_effect()
-
-  var reader = FrameReader.new()
+  var sender = Sender.start(patience)
   for at, command in commands {
-    sequence = u32.of(at) else panic("a plan has fewer than 2^32 commands")
-    job_id = if command is :begin { new_job_id() } else { 0 }
     if command is :set_peg(peg) and not keep(:setting(peg), edit writer, keeper) {
       fail Halt { at, cause: :not_recorded }
     }
 
-    deliver(sequence, command, job_id, edit reader, patience) catch cause {
-      fail Halt { at, cause }
-    }
+    sender.send(command) catch cause { fail Halt { at, cause } }
 
     if event_after(command) is some(event) and not keep(event, edit writer, keeper) {
       fail Halt { at: at + 1, cause: :not_recorded }
@@ -259,8 +246,8 @@ fn send_all(
 
 spec fn is_record_up_to_date() -> Bool {
   every place: Point {
-    deliver(command: :drill(place)) returned _ == was_kept(:drilled(place))
-      and deliver(command: :set_peg(place)) returned _ == was_kept(:set(place))
+    Sender.send(command: :drill(place)) returned _ == was_kept(:drilled(place))
+      and Sender.send(command: :set_peg(place)) returned _ == was_kept(:set(place))
   }
 }
 
@@ -273,6 +260,42 @@ fn event_after(command: Command) -> Event? {
   }
 }
 
+// Sends one job's commands, and numbers them from 0.
+type Sender { patience: Patience, reader: FrameReader, next_number: Size }
+
+fn Sender.start(patience: Patience) -> Sender {
+  // This keeps a caller's `backoff.retry` from starting the job again on a half-finished board.
+  tasks.mark_side_effect()
+  Sender { patience, reader: FrameReader.new(), next_number: 0 }
+}
+
+// Fails unless the gantry acknowledges the command.
+fn Sender.send(edit self, command: Command) fails Cause {
+  // It makes one request, for this command, and its outcome is that request's.
+  claim before deliver(request, _, patience) {
+    request.kind is :request
+      and request.sequence == old @next_number
+      and request.command == command
+      and patience == old @patience
+  }
+
+  claim deliver.calls.size == 1
+  claim succeeds == deliver returned _
+  claim if fails Cause(cause) { deliver failed cause }
+  claim never uses Gantry except [deliver]
+
+  // A `:begin` has an id that was drawn just now, so no earlier job's reply can pass for its own.
+  // Replies keep their order, so once it has that, the earlier jobs' are all behind it.
+  claim before deliver(request, _, _) {
+    command is not :begin or any new_job_id() returned drawn { request.job_id == drawn }
+  }
+
+  sequence = u32.of(@next_number) else panic("a plan has fewer than 2^32 commands")
+  job_id = if command is :begin { new_job_id() } else { 0 }
+  @next_number += 1
+  deliver(Frame { kind: :request, sequence, command, job_id }, edit @reader, @patience)
+}
+
 // It's never 0, which is what a gantry that doesn't repeat the id would reply with.
 fn new_job_id() -> u32 {
   claim any random_id(limit) returned drawn { limit == 0xffff_ffff and result == drawn + 1 }
@@ -280,30 +303,23 @@ fn new_job_id() -> u32 {
   u32(1 + random_id(u32.max_value()))
 }
 
-// Sends one command until the gantry replies, and fails unless that's an acknowledgment.
-fn deliver(
-  sequence: u32,
-  command: Command,
-  job_id: u32,
-  edit reader: FrameReader,
-  patience: Patience,
-) fails Cause {
-  proved require command is :begin or job_id == 0
-
+// Sends a request until the gantry replies, and fails unless that's an acknowledgment.
+fn deliver(request: Frame, edit reader: FrameReader, patience: Patience) fails Cause {
   // A resend is the same frame again, which is how the gantry knows not to repeat the work.
-  claim before Gantry.write(bytes) {
-    bytes == Frame { kind: :request, sequence, command, job_id }.encode()
-  }
-
+  claim before Gantry.write(bytes) { bytes == request.encode() }
   claim Gantry.write.calls.size <= patience.max_tries
 
   // It succeeds exactly on an acknowledgment of this very command.
-  claim succeeds == has_heard(:acknowledged, sequence, command, job_id)
+  claim succeeds == has_heard(:acknowledged, request)
 
   // A refusal is always passed on, and never made up.
   claim every refusal: Refusal {
-    fails Cause.refused(refusal) == has_heard(:refused(refusal), sequence, command, job_id)
+    fails Cause.refused(refusal) == has_heard(:refused(refusal), request)
   }
+
+  // Any other failure is about the line or the task.
+  claim never fails Cause.not_recorded
+  claim never fails Cause.interrupted
 
   // It gives up on a silent gantry only after the last try.
   claim if fails Cause.no_reply { Gantry.write.calls.size == patience.max_tries }
@@ -315,16 +331,13 @@ fn deliver(
 
   // Once the gantry has replied, nothing more is sent.
   claim before Gantry.write(_) {
-    every kind: Kind {
-      kind is :request or not has_heard(kind, sequence, command, job_id)
-    }
+    every kind: Kind { kind is :request or not has_heard(kind, request) }
   }
 
   // The replies are looked for in all that came from the gantry, and in nothing else.
   claim before FrameReader.push(_, bytes) { last Gantry.read returned :received(bytes) }
   claim after Gantry.read returned :received(bytes) { FrameReader.push(bytes: bytes) called }
 
-  request = Frame { kind: :request, sequence, command, job_id }
   for _ in 0..patience.max_tries {
     is_acknowledged =
       tasks.limit_waits(patience.reply_timeout, () => try_once(request, edit reader))
@@ -335,11 +348,11 @@ fn deliver(
   fail :no_reply
 }
 
-spec fn has_heard(kind: Kind, sequence: u32, command: Command, job_id: u32) -> Bool {
+spec fn has_heard(kind: Kind, request: Frame) -> Bool {
   any FrameReader.next(_) returned found {
     found is some(frame)
       and (frame.kind, frame.sequence, frame.command, frame.job_id)
-        == (kind, sequence, command, job_id)
+        == (kind, request.sequence, request.command, request.job_id)
   }
 }
 

@@ -161,8 +161,8 @@ test "a line that closes stops the job" {
 
 // Sends commands that needn't be any job's plan.
 fn send(commands: [Command]) {
-  var writer = RecordWriter.new()
-  send_all(commands, Patience {}, edit writer, keep_nothing)
+  var sender = Sender.start(Patience {})
+  for command in commands { sender.send(command) }
 }
 
 // The other tests would pass on a fake that noticed nothing.
@@ -196,7 +196,7 @@ test "the fake reports a peg that's set where it drilled no hole" {
 test "the fake refuses to work where its head isn't" {
   careless: List<Command> =
     each([:begin, :drill(left)], [:begin, :raise, :travel(left), :set_peg(left)])
-  expect send(careless) fails Halt { cause: :refused(:out_of_position), .. }
+  expect send(careless) fails :refused(:out_of_position)
 }
 
 test "the fake refuses a frame that's neither the next nor a resend" {

@@ -148,15 +148,13 @@ fn ask<E>(is_standing: fn(Point) -> Bool fails E, peg: Point) -> Bool fails E { 
 // Returns once the gantry has dealt with all that was sent before. It takes its frames in order, so
 // any reply to a new one shows that, and `:begin` is one that moves nothing.
 fn catch_up(patience: Patience) fails Cause {
-  claim before send_all(commands, _, _, _) { commands == [:begin] }
-  claim succeeds == (deliver returned _ or deliver failed :refused(_))
-  claim never fails Cause.not_recorded
-  claim never uses Gantry except [send_all]
+  claim before Sender.send(sender, command) { sender.next_number == 0 and command is :begin }
+  claim succeeds == (Sender.send returned _ or Sender.send failed :refused(_))
+  claim if fails Cause(cause) { Sender.send failed cause }
+  claim never uses Gantry except [Sender.send]
 
-  var writer = RecordWriter.new()
-  send_all([:begin], patience, edit writer, keep_nothing) catch halt {
-    if halt.cause is not :refused(_) { fail halt.cause }
-  }
+  var sender = Sender.start(patience)
+  sender.send(:begin) catch :refused(_) {}
 }
 
 pub Stopped is Shown {
