@@ -86,15 +86,22 @@ pub fn set_pegs(
   patience: Patience = Patience {},
   keeper: fn(Entry) -> Bool = keep_nothing,
 ) fails Overlap | BlockedBrush | Stopped uses Gantry, Random, tasks {
-  claim before send_all(commands, _, _, _) { job.plan() returns planned and commands == planned }
-  claim before send_all(_, given, _, _) { given == patience }
-  claim send_all.calls.size <= 1
-  claim if succeeds { send_all returned _ }
-  claim never uses Gantry except [send_all]
+  // All that's sent or recorded is one run of this job's plan.
+  claim before run_job(given_job, commands, given_patience, _) {
+    given_job == job
+      and given_patience == patience
+      and job.plan() returns planned
+      and commands == planned
+  }
+
+  claim run_job.calls.size <= 1
+  claim if succeeds { run_job returned _ }
+  claim never uses Gantry except [run_job]
+  claim never uses keep except [run_job]
   claim fails Overlap { .. } == not has_room(job)
   claim fails BlockedBrush { .. } == (has_room(job) and is_brush_blocked(job))
   claim if fails Overlap { .. } or fails BlockedBrush { .. } {
-    send_all never called and keep never called
+    run_job never called and keep never called
   }
 
   // A stop is about this job, and gives the cause that ended it.
@@ -135,48 +142,44 @@ pub fn set_pegs(
   // The gantry is never told to drill a hole that's there already.
   claim before Sender.send(_, command) { not (command is :drill(hole) and job.drilled.has(hole)) }
 
-  // The record starts with this job, before anything is sent, and ends once all was acknowledged.
-  claim before keep(event, _, _) { (event is :job(_)) == keep never called }
-  claim before keep(event, _, _) { event is not :job(_) or event == :job(job) }
-  claim before keep(event, _, _) { event is not :finished or send_all returned _ }
-  claim before Sender.send(_, _) { was_kept(:job(job)) }
-  claim if succeeds { was_kept(:finished) }
-
-  // A keeper that fails stops the job, and is the reason that's given.
-  claim before Sender.send(_, _) { keep never returned false }
+  // A keeper that fails is the reason that's given.
   claim fails Stopped { cause: :not_recorded, .. } == keep returned false
 
   plan = job.plan()
   var writer = RecordWriter.new()
-  if not keep(:job(job), edit writer, keeper) { fail report(job, plan, 0, :not_recorded) }
-
-  send_all(plan, patience, edit writer, keeper) catch halt {
-    fail report(job, plan, halt.at, halt.cause)
+  run_job(job, plan, patience, event => keeper(writer.entry_for(event))) catch halt {
+    fail report(job, plan, halt)
   }
-
-  if not keep(:finished, edit writer, keeper) { fail report(job, plan, plan.size, :not_recorded) }
 }
 
 // The keeper of a job that needs no record.
 pub fn keep_nothing(_entry: Entry) -> Bool { true }
 
-// Returns whether the event's entry was stored.
-fn keep(event: Event, edit writer: RecordWriter, keeper: fn(Entry) -> Bool) -> Bool {
-  keeper(writer.entry_for(event))
+// Where a job stopped, as counts of its commands, and why.
+type Halt { acknowledged: Size, tried: Int, cause: Cause }
+  claim @acknowledged <= @tried <= @acknowledged + 1
+  claim @cause is not :not_recorded or @tried == @acknowledged
+
+// The command at this position was tried, and wasn't acknowledged.
+fn Halt.at_command(at: Size, cause: Cause) -> Halt {
+  proved require cause is not :not_recorded
+
+  Halt { acknowledged: at, tried: at + 1, cause }
 }
+
+// A keeper stops a job between two commands.
+fn Halt.by_keeper(acknowledged: Size) -> Halt {
+  Halt { acknowledged, tried: acknowledged, cause: :not_recorded }
+}
+
+// A claim can't speak of a parameter's calls, so this gives them a name.
+fn keep(event: Event, store: fn(Event) -> Bool) -> Bool { store(event) }
 
 spec fn was_kept(event: Event) -> Bool { keep(event: event) returned true }
 
-// The first `at` commands were acknowledged. The next was tried, unless it's the keeper that
-// failed.
-data Halt { at: Size, cause: Cause }
-
-fn send_all(
-  commands: [Command],
-  patience: Patience,
-  edit writer: RecordWriter,
-  keeper: fn(Entry) -> Bool,
-) fails Halt {
+// Sends a job's commands, and keeps its record. `store` adds an event to that, and returns whether
+// it did.
+fn run_job(job: Job, commands: [Command], patience: Patience, store: fn(Event) -> Bool) fails Halt {
   // The commands go out in order, each only after all the earlier ones were acknowledged.
   claim before Sender.send(sender, command) {
     sender.next_number == Sender.send.calls.size
@@ -187,9 +190,10 @@ fn send_all(
   claim before Sender.send(sender, _) { sender.patience == patience }
   claim succeeds == (Sender.send never failed and keep never returned false)
   claim if succeeds { Sender.send.calls.size == commands.size }
-  claim if fails Halt { at, cause } {
-    commands_tried(at, cause) <= commands.size
-      and Sender.send.calls.size == commands_tried(at, cause)
+  claim if fails Halt { acknowledged, tried, .. } {
+    tried <= commands.size
+      and tried == Sender.send.calls.size
+      and (tried > acknowledged) == Sender.send failed _
   }
 
   claim if succeeds {
@@ -201,17 +205,23 @@ fn send_all(
   claim fails Halt { cause: :not_recorded, .. } == keep returned false
   claim if fails Halt { cause, .. } { cause is :not_recorded or Sender.send failed cause }
 
-  claim if fails Halt { at, cause } {
+  claim if fails Halt { acknowledged, tried, .. } {
     every command: Command {
-      Sender.send(command: command) returned _ == commands[..at].has(command)
-        and Sender.send(command: command) failed _
-          == (cause != :not_recorded and commands[at] == command)
-        and Sender.send(command: command) called
-          == commands[..commands_tried(at, cause)].has(command)
+      Sender.send(command: command) returned _ == commands[..acknowledged].has(command)
+        and Sender.send(command: command) failed _ == commands[acknowledged..tried].has(command)
+        and Sender.send(command: command) called == commands[..tried].has(command)
     }
   }
 
   claim never uses Gantry except [Sender.send]
+
+  // The record starts with this job, before anything is sent, and ends once all was acknowledged.
+  claim before keep(event, _) { (event is :job(_)) == keep never called }
+  claim before Sender.send(_, _) { was_kept(:job(job)) }
+  claim if succeeds { was_kept(:finished) }
+
+  // A keeper that fails stops the job.
+  claim before Sender.send(_, _) { keep never returned false }
 
   // A peg that may be standing is always in the record.
   claim before Sender.send(_, command) { command is not :set_peg(peg) or was_kept(:setting(peg)) }
@@ -221,27 +231,32 @@ fn send_all(
   claim if succeeds { is_record_up_to_date() }
 
   // It never lists work that the gantry hasn't acknowledged.
-  claim before keep(event, _, _) {
+  claim before keep(event, _) {
     match event {
       :drilled(hole) => Sender.send(command: :drill(hole)) returned _
       :set(peg) => Sender.send(command: :set_peg(peg)) returned _
       :setting(peg) => commands.get(Sender.send.calls.size) == :set_peg(peg)
-      :job(_) | :finished => false
+      :job(_) => event == :job(job)
+      :finished => Sender.send.calls.size == commands.size
+        and Sender.send never failed
+        and is_record_up_to_date()
     }
   }
+
+  if not keep(:job(job), store) { fail Halt.by_keeper(0) }
 
   var sender = Sender.start(patience)
   for at, command in commands {
-    if command is :set_peg(peg) and not keep(:setting(peg), edit writer, keeper) {
-      fail Halt { at, cause: :not_recorded }
-    }
+    if command is :set_peg(peg) and not keep(:setting(peg), store) { fail Halt.by_keeper(at) }
 
-    sender.send(command) catch cause { fail Halt { at, cause } }
+    sender.send(command) catch cause { fail Halt.at_command(at, cause) }
 
-    if event_after(command) is some(event) and not keep(event, edit writer, keeper) {
-      fail Halt { at: at + 1, cause: :not_recorded }
+    if event_after(command) is some(event) and not keep(event, store) {
+      fail Halt.by_keeper(at + 1)
     }
   }
+
+  if not keep(:finished, store) { fail Halt.by_keeper(commands.size) }
 }
 
 spec fn is_record_up_to_date() -> Bool {

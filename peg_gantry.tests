@@ -606,7 +606,14 @@ test "a peg that was set without a word is in doubt, and isn't set again" {
 
 fn stopped_at(command: Command, cause: Cause) -> Stopped {
   commands = small_job.plan()
-  report(small_job, commands, commands.find(command) else panic("it's in the plan"), cause)
+  position = commands.find(command) else panic("it's in the plan")
+  halt = if cause is :not_recorded {
+    Halt.by_keeper(position)
+  } else {
+    Halt.at_command(position, cause)
+  }
+
+  report(small_job, commands, halt)
 }
 
 test "the rest of a job asks about a peg only once the gantry has replied, even with a refusal" {

@@ -34,36 +34,30 @@ spec fn Stopped.is_about(self, job: Job) -> Bool { @job == job }
 
 spec fn Stopped.has_drilled(self, hole: Point) -> Bool { @drilled.has(hole) }
 
-// A keeper stops a job between two commands. Any other cause stops it at one that it has tried.
-fn commands_tried(acknowledged: Size, cause: Cause) -> Int {
-  if cause is :not_recorded { acknowledged } else { acknowledged + 1 }
-}
-
-// The report for a job that stopped once its first `at` commands were acknowledged.
-fn report(job: Job, commands: [Command], at: Size, cause: Cause) -> Stopped {
-  proved require commands_tried(at, cause) <= commands.size
+// The report for a job whose plan was `commands`.
+fn report(job: Job, commands: [Command], halt: Halt) -> Stopped {
+  proved require halt.tried <= commands.size
   proved require has_room(job) and is_permutation(pegs_set_by(commands), job.pegs)
-  claim result.cause == cause and result.is_about(job)
-  claim result.placed == pegs_set_by(commands[..at])
-  claim as_list(result.in_doubt) == pegs_set_by(commands[at..commands_tried(at, cause)])
-  claim result.remaining == pegs_set_by(commands[commands_tried(at, cause)..])
-  claim every peg in result.remaining {
-    not commands[..commands_tried(at, cause)].has(:set_peg(peg))
+  claim result.cause == halt.cause and result.is_about(job)
+  claim result.placed == pegs_set_by(commands[..halt.acknowledged])
+  claim as_list(result.in_doubt) == pegs_set_by(commands[halt.acknowledged..halt.tried])
+  claim result.remaining == pegs_set_by(commands[halt.tried..])
+  claim every peg in result.remaining { not commands[..halt.tried].has(:set_peg(peg)) }
+  claim every hole: Point {
+    result.drilled.has(hole) == commands[..halt.acknowledged].has(:drill(hole))
   }
 
-  claim every hole: Point { result.drilled.has(hole) == commands[..at].has(:drill(hole)) }
-
-  tried = commands_tried(at, cause)
-  proof picks_pegs(commands[..at])
+  Halt { acknowledged, tried, cause } = halt
+  proof picks_pegs(commands[..acknowledged])
   proof picks_pegs(commands[tried..])
-  proof pegs_split_at(commands, at, tried)
+  proof pegs_split_at(commands, acknowledged, tried)
   proof planning.no_peg_is_listed_twice(job)
   Stopped {
     cause,
-    placed: commands[..at].filter_map(peg_set_by),
-    in_doubt: if tried > at { peg_set_by(commands[at]) } else { none },
+    placed: commands[..acknowledged].filter_map(peg_set_by),
+    in_doubt: if tried > acknowledged { peg_set_by(commands[acknowledged]) } else { none },
     remaining: commands[tried..].filter_map(peg_set_by),
-    drilled: commands[..at].filter_map(hole_drilled_by),
+    drilled: commands[..acknowledged].filter_map(hole_drilled_by),
     job,
   }
 }

@@ -12,5 +12,6 @@ test "a stop's message gives its cause" {
   )
 
   job = Job { pegs: [Point { x: 100, y: 100 }], peg_radius: 20 }
-  expect "{report(job, job.plan(), 0, cause)}" == "{words}, with 0 of 1 peg set"
+  halt = Halt { acknowledged: 0, tried: 0, cause }
+  expect "{report(job, job.plan(), halt)}" == "{words}, with 0 of 1 peg set"
 }
