@@ -33,15 +33,16 @@ const checksum_at = 11
 pub fn Frame.encode(self) -> List<u8> {
   claim result.size == frame_size
 
-  (opcode, place) = command_fields(@command)
   var bytes: List<u8> = [start_byte, kind_code(@kind)]
   bytes.put_be32(@sequence)
-  bytes.push(opcode)
-  if @command is :begin {
-    bytes.put_be32(@job_id)
-  } else {
-    bytes.put_be16(place.x)
-    bytes.put_be16(place.y)
+  bytes.push(opcode_of(@command))
+  match @command {
+    :begin => bytes.put_be32(@job_id)
+    :raise | :lower => bytes.put_be32(0)
+    :travel(place) | :drill(place) | :set_peg(place) => {
+      bytes.put_be16(place.x)
+      bytes.put_be16(place.y)
+    }
   }
 
   bytes.put_be32(crc.crc32(0, bytes))
@@ -89,18 +90,13 @@ table kind_of(code: u8) -> Kind? {
   else => none
 }
 
-// `:raise` and `:lower` send zeros for a place, and those aren't read.
-const no_place = Point { x: 0, y: 0 }
-
-fn command_fields(command: Command) -> (u8, Point) {
-  match command {
-    :begin => ('B', no_place)
-    :raise => ('R', no_place)
-    :lower => ('L', no_place)
-    :travel(place) => ('T', place)
-    :drill(place) => ('D', place)
-    :set_peg(place) => ('S', place)
-  }
+table opcode_of(command: Command) -> u8 {
+  :begin      => 'B'
+  :raise      => 'R'
+  :lower      => 'L'
+  :travel(_)  => 'T'
+  :drill(_)   => 'D'
+  :set_peg(_) => 'S'
 }
 
 fn command_of(opcode: u8, place: Point) -> Command? {
