@@ -32,8 +32,17 @@ pub data Entry {
   progress: Progress,  // It includes this entry's hole or peg.
 }
 
+// A line's checksum covers the texts of the earlier lines too, so it's only good in its own place.
+type Chain { crc32: u32 = 0 }
+
+// Returns the checksum for the next line, which has this text.
+fn Chain.add(edit self, text: [u8]) -> Text {
+  @crc32 = crc.crc32(@crc32, text)
+  Int(@crc32).hex(8)
+}
+
 // Makes the entries of one job's record, in order.
-pub type RecordWriter { checksum: u32 = 0, progress: Progress = Progress {} }
+pub type RecordWriter { chain: Chain = Chain {}, progress: Progress = Progress {} }
 
 pub fn RecordWriter.new() -> RecordWriter { RecordWriter {} }
 
@@ -45,13 +54,10 @@ pub fn RecordWriter.entry_for(edit self, event: Event) -> Entry {
     :setting(_) | :finished => {}
   }
 
-  // The checksum covers the earlier lines too, so a line is only good in its own place.
   text = text_of(event)
-  @checksum = crc.crc32(@checksum, text)
-  Entry { event, line: "{text} {checksum_text(@checksum)}\n", progress: @progress }
+  checksum = @chain.add(text)
+  Entry { event, line: "{text} {checksum}\n", progress: @progress }
 }
-
-fn checksum_text(checksum: u32) -> Text { Int(checksum).hex(8) }
 
 fn progress_at_start(job: Job) -> Progress {
   drilled = Set.of(job.drilled)
@@ -87,46 +93,55 @@ fn place_text(place: Point) -> Text { "{place.x},{place.y}" }
 // Returns each line's event, or none for a line that isn't as it would have been written after
 // those before it. A last line that lacks its newline is left out, unless its checksum is right.
 pub fn events_in(bytes: [u8]) -> List<Event?> {
-  var writer = RecordWriter.new(), events = List<Event?>(), rest = bytes[..]
+  var chain = Chain {}, events = List<Event?>(), rest = bytes[..]
   while rest.find('\n') is some(end) {
-    events.push(event_in(rest[..end + 1], edit writer))
+    events.push(
+      if checked_text(rest[..end], edit chain) is some(text) { event_in(text) } else { none }
+    )
     rest = rest[end + 1..]
   }
 
-  (text, checksum) = rest.cut_last(' ')
-  if checksum == checksum_text(crc.crc32(writer.checksum, text)).bytes {
-    events.push(event_in(concat([rest, "\n"]), edit writer))
-  }
-
+  if checked_text(rest, edit chain) is some(text) { events.push(event_in(text)) }
   events
 }
 
-// Writing the line again checks its checksum, and all else that parsing it passed over.
-fn event_in(line: [u8], edit writer: RecordWriter) -> Event? {
-  event = try parse_event(line)
-  if writer.entry_for(event).line.bytes == line { event } else { none }
+// Returns the text of the next line, if its checksum is right. The line has no newline.
+fn checked_text(line: [u8], edit chain: Chain) -> [u8]? {
+  (text, checksum) = line.cut_last(' ')
+  if checksum == chain.add(text).bytes { text } else { none }
 }
 
-fn parse_event(line: [u8]) -> Event? {
-  words = (try line.utf8()).split(' ').list()
-  match words {
-    ["job", pegs, radius, standing, drilled, .., _] => :job(Job {
-      pegs: try parse_places(try pegs.strip_prefix("pegs=")),
-      peg_radius: try Radius.of(try parse_length(try radius.strip_prefix("radius="))),
-      standing: try parse_places(try standing.strip_prefix("standing=")),
-      drilled: try parse_places(try drilled.strip_prefix("drilled=")),
-      brush: if words.size == 6 { none } else { try parse_brush(words) },
+// Writing the text again checks all that parsing it passed over, such as a leading zero.
+fn event_in(text: [u8]) -> Event? {
+  event = try parse_event(try text.utf8())
+  if text_of(event).bytes == text { event } else { none }
+}
+
+fn parse_event(text: Str) -> Event? {
+  match text.split(' ').list() {
+    ["job", pegs, radius, standing, drilled] => :job(try parse_job(pegs, radius, standing, drilled))
+    ["job", pegs, radius, standing, drilled, brush, holes_per_visit] => :job(Job {
+      ..try parse_job(pegs, radius, standing, drilled),
+      brush: try parse_brush(brush, holes_per_visit),
     })
-    ["drilled", hole, _] => :drilled(try parse_place(hole))
-    ["setting", peg, _] => :setting(try parse_place(peg))
-    ["set", peg, _] => :set(try parse_place(peg))
-    ["finished", _] => :finished
+    ["drilled", hole] => :drilled(try parse_place(hole))
+    ["setting", peg] => :setting(try parse_place(peg))
+    ["set", peg] => :set(try parse_place(peg))
+    ["finished"] => :finished
     else => none
   }
 }
 
-fn parse_brush(words: [Str]) -> Brush? {
-  [.., place, holes, _checksum] = words else return none
+fn parse_job(pegs: Str, radius: Str, standing: Str, drilled: Str) -> Job? {
+  Job {
+    pegs: try parse_places(try pegs.strip_prefix("pegs=")),
+    peg_radius: try Radius.of(try parse_length(try radius.strip_prefix("radius="))),
+    standing: try parse_places(try standing.strip_prefix("standing=")),
+    drilled: try parse_places(try drilled.strip_prefix("drilled=")),
+  }
+}
+
+fn parse_brush(place: Str, holes: Str) -> Brush? {
   Brush {
     place: try parse_place(try place.strip_prefix("brush=")),
     holes_per_visit: try HolesPerVisit.of(try (try holes.strip_prefix("every=")).to_int()),
