@@ -2,11 +2,11 @@
 
 import cli
 import error
-import exec
 import io
 import math { tau }
-import peg_gantry { Entry, Gantry, Job, Patience, Point, SerialLine, Stopped }
+import peg_gantry { Entry, Gantry, Job, Patience, Point, Stopped }
 import system
+import ./device { lock_device, open_line }
 import ./record_file { RecordFile }
 
 // Sets a ring of pegs that's 400 mm across. With no device, it only prints the commands.
@@ -42,69 +42,54 @@ fn coordinate(exact: F64) -> u16 {
 
 fn main() -> u8 {
   options = cli.read<Options>("ring") catch e { return cli.report(e) }
-  file = options.device else {
-    if options.record is not none {
-      return cli.report(cli.invalid("ring", "--record needs --device"))
-    }
-
-    for command in ring(options.pegs).plan() { Console.print("{command}") }
-    return 0
-  }
-
-  // This comes before the device is opened, so that a board that needs no work leaves it alone.
-  record = if options.record is some(named) { RecordFile.open(named.path()) } else { none }
-  var unfinished: Stopped? = none
-  if record?.read() is some(reading) {
-    match take reading {
-      :finished => {
-        Console.print("the board is finished")
-        return 0
-      }
-      :damaged(line) => fail error.other("the record is damaged at line {line}")
-      :interrupted(stopped) => unfinished = stopped
-    }
-  }
-
-  _device_lock = lock_device(file.path())
-  device = match Exec.open_stream(file.path(), :both) {
-    :ok(opened) => opened
-    :failed(reason) => fail io.error(file.path(), reason)
-  }
-
-  patience = Patience { reply_timeout: options.reply_timeout }
-  with Gantry = SerialLine.new(device) {
-    job = if unfinished is some(stopped) {
-      // The report isn't printed, since it's too early to look at a peg that's in doubt.
-      Console.print("going on with the board in the record")
-      stopped.rest_of_job(ask_if_standing, patience)
-    } else {
-      ring(options.pegs)
-    }
-
-    peg_gantry.set_pegs(job, patience, entry => {
-      kept = record else return true
-      keep(kept, entry)
-    })
-
-    Console.print("set {job.pegs.size.with_noun("peg", "pegs")}")
+  if options.device is some(device) {
+    work_on_board(device.path(), options)
+  } else if options.record is none {
+    print_plan(ring(options.pegs))
+  } else {
+    return cli.report(cli.invalid("ring", "--record needs --device"))
   }
 
   0
 }
 
-// Keeps other runs off the device until the result is dropped, or the program dies. `io.lock` won't
-// do, since it makes a file in place of a device that's unplugged.
-fn lock_device(path: Path) -> io.File {
-  device = io.open_to_write(path, create: false)
-  device.lock(0s) catch io.Error { reason: :busy, .. } {
-    fail error.other("the device {path} is in use by another run")
-  }
-
-  device
+fn print_plan(job: Job) {
+  for command in job.plan() { Console.print("{command}") }
 }
 
-fn keep(record: RecordFile, entry: Entry) -> Bool {
-  record.store(entry) catch e {
+// The record is read before the device is opened, so that a board that needs no work leaves it
+// alone.
+fn work_on_board(device: Path, options: Options) {
+  record = if options.record is some(named) { RecordFile.open(named.path()) } else { none }
+  match record?.read() {
+    none => drive_gantry(device, options, record, unfinished: none)
+    some(:interrupted(stopped)) => drive_gantry(device, options, record, unfinished: stopped)
+    some(:finished) => Console.print("the board is finished")
+    some(:damaged(line)) => fail error.other("the record is damaged at line {line}")
+  }
+}
+
+// Finishes the unfinished board if there is one, and otherwise sets a new ring.
+fn drive_gantry(device: Path, options: Options, record: RecordFile?, unfinished: Stopped?) {
+  _device_lock = lock_device(device)
+  patience = Patience { reply_timeout: options.reply_timeout }
+  with Gantry = open_line(device) {
+    job = if unfinished is some(stopped) { resume(stopped, patience) } else { ring(options.pegs) }
+    peg_gantry.set_pegs(job, patience, entry => keep(record, entry))
+    Console.print("set {job.pegs.size.with_noun("peg", "pegs")}")
+  }
+}
+
+fn resume(stopped: Stopped, patience: Patience) -> Job {
+  // The report isn't printed, since it's too early to look at a peg that's in doubt.
+  Console.print("going on with the board in the record")
+  stopped.rest_of_job(ask_if_standing, patience)
+}
+
+// With no record, it stores nothing and prints no progress.
+fn keep(record: RecordFile?, entry: Entry) -> Bool {
+  file = record else return true
+  file.store(entry) catch e {
     Log.line("{e}")
     return false
   }
