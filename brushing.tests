@@ -3,19 +3,17 @@
 import crc
 import ./core/geometry
 import ./peg_gantry {
-  BlockedBrush, Brush, Cell, Command, FakeGantry, FakeKeeper, Frame, Gantry, HolesPerVisit, Job,
-  Overlap, Point, Stopped, crowded_job, read_record, reply_from, set_pegs,
+  BlockedBrush, Brush, Command, FakeGantry, FakeKeeper, Frame, Gantry, HolesPerVisit, Job, Overlap,
+  Point, Stopped, read_record, reply_from, set_pegs,
 }
-import ./recording { left, middle, right, run_with, sent_commands, three_pegs }
+import ./recording { run_with, sent_commands }
 import ./recovering { report_in }
-
-const brush_place = Point { x: 0, y: 500 }
-
-with Gantry = FakeGantry.new(15)
-
-pub fn with_brush(job: Job, holes_per_visit: HolesPerVisit, place: Point = brush_place) -> Job {
-  Job { ..job, brush: Brush { place, holes_per_visit } }
+import ./tests/helpers/jobs {
+  Cell, FewHoles, at, brush_place, crowded_job, left, lifting_to, middle, radius, right, three_pegs,
+  with_brush,
 }
+
+with Gantry = FakeGantry.new(radius)
 
 fn lines_kept_by(job: Job) -> List<Text> {
   var keeper = FakeKeeper.new()
@@ -66,10 +64,6 @@ test "a brush can't be visited every 0 holes" {
   expect HolesPerVisit.of(0) is none and HolesPerVisit.of(1) == 1
 }
 
-fn at(x: u16, y: u16) -> Point { Point { x, y } }
-
-fn lifting_to(place: Point) -> List<Command> { [:raise, :travel(place), :lower] }
-
 fn starting_at(hole: Point) -> List<Command> { [Command.begin] + lifting_to(hole) + [:drill(hole)] }
 
 fn drilling(hole: Point) -> List<Command> { [:travel(hole), :drill(hole)] }
@@ -90,7 +84,7 @@ const setting_three: List<Command> = [
 ]
 
 test "the head visits the brush after each hole but the last, once even with resends"
-    with Gantry = FakeGantry.new(15).dropping_acknowledgments(period: 2) {
+    with Gantry = FakeGantry.new(radius).dropping_acknowledgments(period: 2) {
   job = with_brush(three_pegs, 1)
   expected = starting_at(left) + visit + drilling(middle) + visit + drilling(right) + setting_three
   expect job.plan() == expected
@@ -149,7 +143,7 @@ test "a job whose brush is blocked sends nothing, and leaves the earlier record 
 }
 
 test "a peg that's just over a radius away doesn't block the brush"
-    with Gantry = FakeGantry.new(15, [at(0, 516)]) {
+    with Gantry = FakeGantry.new(radius, [at(0, 516)]) {
   set_pegs(with_brush(Job { ..three_pegs, standing: [at(0, 516)] }, 1))
   expect Gantry.carried_out.count(command => command == :travel(brush_place)) == 2
   expect Gantry.struck.is_empty()
@@ -176,7 +170,7 @@ fn stop_of(job: Job) -> Stopped {
 }
 
 test "the job that finishes a board after a jam counts its own holes"
-    with Gantry = FakeGantry.new(15).jamming_at(:drill(middle)) {
+    with Gantry = FakeGantry.new(radius).jamming_at(:drill(middle)) {
   (fourth, fifth) = (at(1300, 100), at(1700, 100))
   job = with_brush(Job { ..three_pegs, pegs: three_pegs.pegs + [fourth, fifth] }, 2)
   rest = stop_of(job).rest_of_job(_ => panic("it asked"))
@@ -194,7 +188,7 @@ test "the job that finishes a board after a jam counts its own holes"
 
 test "stops that come often enough keep the head from ever visiting the brush" {
   pegs = List.filled_by(8, i => at(u16(100 + 100 * i), 100))
-  var job = with_brush(Job { pegs, peg_radius: 15 }, 3), gantry = FakeGantry.new(15)
+  var job = with_brush(Job { pegs, peg_radius: radius }, 3), gantry = FakeGantry.new(radius)
   expect job.plan().count(command => command == :travel(brush_place)) == 2
 
   jams = [at(300, 100), at(500, 100), at(700, 100)]
@@ -230,7 +224,7 @@ test "a visit makes no entry, and doesn't count in the progress" {
 }
 
 test "a brush that's out of reach stops the job at its first visit"
-    with Gantry = FakeGantry.new(15).reaching(at(1000, 400)) {
+    with Gantry = FakeGantry.new(radius).reaching(at(1000, 400)) {
   job = with_brush(three_pegs, 1)
   stopped = stop_of(job)
   expect sent_commands().last() == :travel(brush_place)
@@ -241,7 +235,7 @@ test "a brush that's out of reach stops the job at its first visit"
 
 test "a board whose brush is at one of its own pegs is finished, wherever it jams" {
   job = with_brush(three_pegs, 1, each(three_pegs.pegs))
-  with Gantry = FakeGantry.new(15).jamming_at(each(job.plan())) {
+  with Gantry = FakeGantry.new(radius).jamming_at(each(job.plan())) {
     rest = stop_of(job).rest_of_job(peg => Gantry.standing.has(peg))
     Gantry.clear_jam()
     set_pegs(rest)
@@ -280,8 +274,6 @@ fn slow_plan(plain: Job, brush: Brush) -> List<Command> {
   commands + [:raise]
 }
 
-pub type FewHoles = Int where 1 <= it <= 4
-
 // In a crowded job, this puts the brush on a peg, or one radius from it, or between four of them.
 type HalfCell = u16 where it < 16
 
@@ -293,7 +285,6 @@ test "a job has the model's plan, and is refused just when that would strike a p
 ) {
   crowded = crowded_job(cells)
   plain = Job { ..crowded, drilled: crowded.pegs.first_items(holes / 2) }
-  radius = plain.peg_radius
   brush = Brush { place: at(place.0 * radius, place.1 * radius), holes_per_visit }
   expected = slow_plan(plain, brush)
 

@@ -1,11 +1,9 @@
 // Programs that die at any moment, and leave only the record, the board and what's on the line.
 
 import ./peg_gantry {
-  Cell, FakeGantry, FakeKeeper, Gantry, Job, Point, Stopped, crowded_job, read_record, reply_from,
-  set_pegs,
+  FakeGantry, FakeKeeper, Gantry, Job, Point, Stopped, read_record, reply_from, set_pegs,
 }
-import ./brushing { FewHoles, with_brush }
-import ./recording { three_pegs }
+import ./tests/helpers/jobs { Cell, FewHoles, brush_place, crowded_job, three_pegs, with_brush }
 
 // A run has few enough steps that a board takes several.
 type Step = Int where 1 <= it <= 24
@@ -153,6 +151,6 @@ test "a board with a brush is finished from its record however often the program
   loses_every: Period?,
 ) {
   job = crowded_job(cells)
-  place = job.pegs.last() else Point { x: 0, y: 500 }
+  place = job.pegs.last() else brush_place
   expect_to_finish(with_brush(job, holes_per_visit, place), deaths, loses_every)
 }

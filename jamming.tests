@@ -1,7 +1,8 @@
 // Fakes that are told to fail more than once.
 
 import ./peg_gantry { Command, FakeGantry, FakeKeeper, Frame, Gantry, Job, reply_from, stop_of }
-import ./recording { left, middle, run_with, three_pegs }
+import ./recording { run_with }
+import ./tests/helpers/jobs { left, middle, radius, three_pegs }
 
 // Finishes the board, clearing each jam, and returns the stops on the way.
 fn stops_of(edit gantry: FakeGantry, job: Job) -> List<Text> {
@@ -20,7 +21,7 @@ fn stops_of(edit gantry: FakeGantry, job: Job) -> List<Text> {
 test "two jams both happen, in whichever order they were named" {
   (at_peg, at_hole) = (Command.set_peg(left), Command.drill(middle))
   (first, second) = each((at_peg, at_hole), (at_hole, at_peg))
-  var gantry = FakeGantry.new(15).jamming_at(first).jamming_at(second)
+  var gantry = FakeGantry.new(radius).jamming_at(first).jamming_at(second)
   expect stops_of(edit gantry, three_pegs) == [
     "the gantry jammed, with 0 of 3 pegs set",
     "the gantry jammed, with 2 of 3 pegs set, and the one at (100, 100) may or may not be",
@@ -31,7 +32,7 @@ test "two jams both happen, in whichever order they were named" {
 }
 
 test "a jam that's named twice happens twice" {
-  var gantry = FakeGantry.new(15).jamming_at(:drill(middle)).jamming_at(:drill(middle))
+  var gantry = FakeGantry.new(radius).jamming_at(:drill(middle)).jamming_at(:drill(middle))
   expect stops_of(edit gantry, three_pegs)
     == ["the gantry jammed, with 0 of 3 pegs set", "the gantry jammed, with 0 of 3 pegs set"]
 
@@ -48,7 +49,7 @@ test "each jam happens once, when its command reaches a gantry that isn't jammed
   named_first: List<Few>,
   steps: List<Step>,
 ) {
-  var gantry = FakeGantry.new(15), last = Frame { kind: :request, sequence: 0, command: :begin }
+  var gantry = FakeGantry.new(radius), last = Frame { kind: :request, sequence: 0, command: :begin }
   var last_reply = reply_from(edit gantry, last.encode())
   var waiting = [0, 0, 0], is_jammed = false
   for step in named_first.map(which => Step.name(which)) + steps {
@@ -89,7 +90,7 @@ test "the fake keeper fails at each entry that's named, and at no other" (named:
   for number in named { keeper = keeper.failing_at(number) }
 
   while keeper.entries.size < 12 {
-    stop = with Gantry = FakeGantry.new(15) { run_with(edit keeper, three_pegs) }
+    stop = with Gantry = FakeGantry.new(radius) { run_with(edit keeper, three_pegs) }
     if stop is not none { failed_at.push(keeper.entries.size) }
   }
 

@@ -2,16 +2,9 @@ import backoff
 import clock { FakeRandom }
 import error
 import sim
-
-fn at(x: u16, y: u16) -> Point { Point { x, y } }
-
-const radius: Radius = 20
-const left = at(100, 100)
-const middle = at(200, 100)
-const right = at(300, 100)
-
-// The way from the first hole to the second is across a peg.
-const small_job = Job { pegs: [left, right], peg_radius: radius, standing: [middle] }
+import ./tests/helpers/jobs {
+  Cell, across_a_peg, at, crowded_job, left, middle, on_grid, radius, right, three_pegs, two_pegs,
+}
 
 with Gantry = FakeGantry.new(radius, [middle])
 
@@ -46,15 +39,15 @@ fn was_acknowledged(sequence: u32, command: Command) -> Bool {
 }
 
 test "a job drills its holes, sets its pegs and leaves the head raised" {
-  set_pegs(small_job)
+  set_pegs(across_a_peg)
   expect Gantry.holes == [left, right]
   expect Gantry.standing == [middle, right, left]
   expect Gantry.struck.is_empty() and Gantry.forced.is_empty() and Gantry.is_raised
-  expect Gantry.carried_out == small_job.plan()
+  expect Gantry.carried_out == across_a_peg.plan()
 }
 
 test "the head is raised before each traverse across the standing peg" {
-  set_pegs(small_job)
+  set_pegs(across_a_peg)
   expect sent_frames().count(frame => frame.command is :travel(_)) == 3
   expect before Gantry.write(bytes) {
     frame_in(bytes).command is not :travel(_) or was_told_to_rise()
@@ -62,8 +55,8 @@ test "the head is raised before each traverse across the standing peg" {
 }
 
 test "each command waits for the previous one's acknowledgment" {
-  set_pegs(small_job)
-  commands = small_job.plan()
+  set_pegs(across_a_peg)
+  commands = across_a_peg.plan()
   expect before Gantry.write(bytes) {
     number = frame_in(bytes).sequence
     number == 0 or was_acknowledged(number - 1, commands[number - 1])
@@ -71,7 +64,7 @@ test "each command waits for the previous one's acknowledgment" {
 }
 
 test "nothing is sent for a job whose pegs overlap" {
-  expect set_pegs(Job { ..small_job, pegs: [left, middle] }) fails Overlap {
+  expect set_pegs(Job { ..across_a_peg, pegs: [left, middle] }) fails Overlap {
     peg: middle,
     other: middle,
   }
@@ -80,8 +73,8 @@ test "nothing is sent for a job whose pegs overlap" {
 }
 
 test "a refusal stops the job"
-    with Gantry = FakeGantry.new(radius, [middle]).reaching(at(299, 999)) {
-  expect set_pegs(small_job) fails Stopped { cause: :refused(:out_of_reach), .. }
+    with Gantry = FakeGantry.new(radius, [middle]).reaching(at(right.x - 1, 999)) {
+  expect set_pegs(across_a_peg) fails Stopped { cause: :refused(:out_of_reach), .. }
   expect sent_frames().last()?.command == :travel(right)
   expect Gantry.standing == [middle]
 }
@@ -105,7 +98,7 @@ test "only an undamaged acknowledgment of the same command and job counts"
 
   Gantry.write.answer_next(:sent)  // The first frame never reaches the gantry.
   Gantry.read.answer_next(:received(wrong))
-  set_pegs(small_job)
+  set_pegs(across_a_peg)
   expect sent_frames()[..3].map(frame => frame.command) == [:begin, :begin, :raise]
   expect sent_frames()[0].job_id == job_id
 }
@@ -128,8 +121,7 @@ OldGantry is Gantry {
 
 test "a gantry that doesn't repeat the job's id is sent the same begin, and nothing else"
     with Gantry = OldGantry {} {
-  job = Job { pegs: [at(100, 100), at(900, 100)], peg_radius: 15 }
-  stopped = stop_of(job, Patience { max_tries: 3 }) else panic("it gives up")
+  stopped = stop_of(two_pegs, Patience { max_tries: 3 }) else panic("it gives up")
   expect stopped.cause == :no_reply
   expect "{stopped}" == "the gantry stopped replying, with 0 of 2 pegs set"
 
@@ -155,7 +147,7 @@ test "a line that closes stops the job" {
     Gantry.read.answer_next(each(:closed, :malformed))
   }
 
-  expect set_pegs(small_job) fails Stopped { cause: :disconnected, .. }
+  expect set_pegs(across_a_peg) fails Stopped { cause: :disconnected, .. }
   expect Gantry.write.calls.size == 1
 }
 
@@ -183,8 +175,8 @@ test "the fake reports a peg that it has just set, and then drills or sets anoth
 test "the fake reports a neighbor that a new peg overlaps, but not one that it just touches" {
   (x, is_struck) = each((120, true), (129, true), (130, false))
   neighbor = at(u16(x), 100)
-  var gantry = FakeGantry.new(15, [neighbor])
-  with Gantry = edit gantry { set_pegs(Job { pegs: [left], peg_radius: 15 }) }
+  var gantry = FakeGantry.new(radius, [neighbor])
+  with Gantry = edit gantry { set_pegs(Job { pegs: [left], peg_radius: radius }) }
   expect gantry.struck == if is_struck { [neighbor] } else { [] }
 }
 
@@ -218,7 +210,7 @@ test "the fake answers a repeated begin afresh, and any other resend as it did b
 
   var gantry = FakeGantry.new(radius).jamming_at(command)
   with Gantry = edit gantry {
-    expect set_pegs(small_job) fails Stopped { cause: :refused(:jammed), .. }
+    expect set_pegs(across_a_peg) fails Stopped { cause: :refused(:jammed), .. }
     Gantry.clear_jam()
     job_id = sent_frames()[sequence].job_id
     _ = Gantry.write(request(sequence, command, job_id))
@@ -247,7 +239,6 @@ test "the fake corrupts frames and not writes" {
   }
 }
 
-pub type Cell = u16 where it < 8
 type FaultPeriod = Int where 2 <= it <= 6
 
 type PieceSize = Int where 1 <= it <= 60
@@ -269,18 +260,6 @@ test "the fake does the same with a stream of requests, however that's cut into 
   expect cut.read() == whole.read()
 }
 
-// Pegs on a grid that's so tight that many travels graze one, and some of them standing already.
-pub fn crowded_job(cells: [(Cell, Cell, Bool)]) -> Job {
-  var job = Job { pegs: [], peg_radius: radius }
-  for (column, row, is_standing) in cells {
-    peg = at(column * 2 * radius, row * 2 * radius)
-    if job.pegs.has(peg) or job.standing.has(peg) { continue }
-    if is_standing { job.standing.push(peg) } else { job.pegs.push(peg) }
-  }
-
-  job
-}
-
 type Move = raise | lower | travel(Cell) | drill | set_peg
 
 // The places are on one line, so a peg is hit if it's within the radius of the span that's covered.
@@ -288,6 +267,7 @@ type Move = raise | lower | travel(Cell) | drill | set_peg
 test "the fake reports just the pegs that its lowered head has hit, whatever it's told" (
   moves: List<Move>,
 ) {
+  peg_radius: Radius = 20  // It's two steps of a travel, so both limits are met exactly.
   var commands: List<Command> = [:begin], head = at(0, 0), is_raised = false
   var standing: List<Point> = [at(60, 0)], hit = Set<Point>()
   for move in moves {
@@ -298,11 +278,11 @@ test "the fake reports just the pegs that its lowered head has hit, whatever it'
     if move is :raise | :lower { is_raised = move is :raise }
     if not is_raised {
       (low, high) = (Int(min(from.x, head.x)), Int(max(from.x, head.x)))
-      hit.extend(standing.filter(peg => low - radius <= peg.x <= high + radius))
+      hit.extend(standing.filter(peg => low - peg_radius <= peg.x <= high + peg_radius))
     }
 
     if move is :drill | :set_peg {
-      hit.extend(standing.filter(peg => (Int(peg.x) - head.x).abs() < 2 * radius))
+      hit.extend(standing.filter(peg => (Int(peg.x) - head.x).abs() < 2 * peg_radius))
     }
 
     if move is :set_peg { standing.push(head) }
@@ -315,7 +295,7 @@ test "the fake reports just the pegs that its lowered head has hit, whatever it'
     })
   }
 
-  var gantry = FakeGantry.new(radius, [at(60, 0)])
+  var gantry = FakeGantry.new(peg_radius, [at(60, 0)])
   with Gantry = edit gantry { send(commands) }
   expect gantry.struck.sorted() == hit.keys().sorted()
 }
@@ -364,7 +344,7 @@ test "a peg that's out of reach stops the job before any peg is set" (
   last_row: Cell,
 ) {
   job = crowded_job(cells)
-  corner = at(last_column * 2 * radius, last_row * 2 * radius)
+  corner = on_grid(last_column, last_row)
   var gantry = FakeGantry.new(radius, job.standing).reaching(corner)
   stop = with Gantry = edit gantry { stop_of(job) }
 
@@ -381,7 +361,7 @@ test "holes that are there already spare their drilling and its visit, and chang
   has_hole: List<Bool>,
 ) {
   plain = crowded_job(cells)
-  var drilled = holes.map(((column, row)) => at(column * 2 * radius, row * 2 * radius))
+  var drilled = holes.map(((column, row)) => on_grid(column, row))
   for i, peg in plain.pegs {
     if has_hole.get(i) == true { drilled.push(peg) }
   }
@@ -425,15 +405,15 @@ test "after its first travel, the head is lifted only where a peg is in its way"
 
 test "a command whose acknowledgment is dropped is resent, but isn't done twice"
     with Gantry = FakeGantry.new(radius, [middle]).dropping_acknowledgments(period: 2) {
-  set_pegs(small_job)
+  set_pegs(across_a_peg)
   expect sent_frames().count(frame => frame.command == :set_peg(left)) == 2
   expect Gantry.standing == [middle, right, left]
 }
 
 test "the order of commands holds on a bad line too"
     with Gantry = FakeGantry.new(radius, [middle]).corrupting_frames(period: 2) {
-  set_pegs(small_job)
-  commands = small_job.plan()
+  set_pegs(across_a_peg)
+  commands = across_a_peg.plan()
   expect Gantry.write.calls.size > 2 * commands.size
   expect before Gantry.write(bytes) {
     frame = frame_in(bytes)
@@ -448,7 +428,7 @@ test "the order of commands holds on a bad line too"
 test "it gives up after the last try, and the gantry has acted on no corrupt frame"
     with Gantry = FakeGantry.new(radius).corrupting_frames(period: 1) {
   start = Clock.monotonic()
-  expect set_pegs(small_job, Patience { reply_timeout: 1s, max_tries: 120 }) fails Stopped {
+  expect set_pegs(across_a_peg, Patience { reply_timeout: 1s, max_tries: 120 }) fails Stopped {
     cause: :no_reply,
     ..,
   }
@@ -459,11 +439,11 @@ test "it gives up after the last try, and the gantry has acted on no corrupt fra
 }
 
 test "a jam at any command stops the job there" {
-  commands = small_job.plan()
+  commands = across_a_peg.plan()
   jam = each(commands)
   var gantry = FakeGantry.new(radius, [middle]).jamming_at(jam).corrupting_frames(period: 2)
   with Gantry = edit gantry {
-    expect set_pegs(small_job) fails Stopped { cause: :refused(:jammed), .. }
+    expect set_pegs(across_a_peg) fails Stopped { cause: :refused(:jammed), .. }
   }
 
   expect gantry.is_jammed
@@ -483,27 +463,27 @@ Static is Gantry {
 }
 
 test "endless noise doesn't put off a resend" with Gantry = Static {} {
-  expect set_pegs(small_job) fails Stopped { cause: :no_reply, .. }
+  expect set_pegs(across_a_peg) fails Stopped { cause: :no_reply, .. }
   expect Gantry.write.calls.size == 10
 }
 
 test "endless noise doesn't put off the start" with Gantry = Static {} {
   start = Clock.monotonic()
   patience = Patience { reply_timeout: 5s, max_tries: 1 }
-  expect set_pegs(small_job, patience) fails Stopped { cause: :no_reply, .. }
+  expect set_pegs(across_a_peg, patience) fails Stopped { cause: :no_reply, .. }
   expect (Clock.monotonic() - start).seconds() == 5
 }
 
 test "a job starts at once" {
   sim.set_max_delay(0ms)  // Otherwise each call of the fake takes a little time.
   start = Clock.monotonic()
-  set_pegs(small_job)
+  set_pegs(across_a_peg)
   expect Clock.monotonic() - start == 0ms
 }
 
 test "a canceled job sends nothing more"
     with Gantry = FakeGantry.new(radius).dropping_acknowledgments(period: 1) {
-  expect tasks.limit_waits(3s, () => set_pegs(small_job)) fails Stopped { cause: :canceled, .. }
+  expect tasks.limit_waits(3s, () => set_pegs(across_a_peg)) fails Stopped { cause: :canceled, .. }
   expect Gantry.write.calls.size == 2
 }
 
@@ -513,15 +493,15 @@ pub fn stop_of(job: Job, patience: Patience = Patience {}) -> Stopped?
   none
 }
 
-const longer_job = Job { ..small_job, pegs: [left, right, at(400, 100), at(500, 100)] }
+const longer_job = Job { ..across_a_peg, pegs: [left, right, at(1300, 100), at(1700, 100)] }
 
 test "a stop says which pegs are set, in doubt and left"
     with Gantry = FakeGantry.new(radius, [middle]).jamming_at(:set_peg(right)) {
   stopped = stop_of(longer_job) else panic("it jams")
-  expect stopped.placed == [at(500, 100), at(400, 100)]
+  expect stopped.placed == [at(1700, 100), at(1300, 100)]
   expect stopped.in_doubt == right and stopped.remaining == [left]
   expect "{stopped}"
-    == "the gantry jammed, with 2 of 4 pegs set, and the one at (300, 100) may or may not be"
+    == "the gantry jammed, with 2 of 4 pegs set, and the one at (900, 100) may or may not be"
 }
 
 test "a board can be finished after a jam at any command" {
@@ -538,10 +518,8 @@ test "a board can be finished after a jam at any command" {
   expect gantry.struck.is_empty() and gantry.forced.is_empty()
 }
 
-const three_pegs = Job { pegs: [at(100, 100), at(500, 100), at(900, 100)], peg_radius: 15 }
-
 test "finishing a board doesn't drill its holes again"
-    with Gantry = FakeGantry.new(15).jamming_at(:set_peg(at(500, 100))) {
+    with Gantry = FakeGantry.new(radius).jamming_at(:set_peg(middle)) {
   stopped = stop_of(three_pegs) else panic("it jams")
   Gantry.clear_jam()
   set_pegs(stopped.rest_of_job(peg => Gantry.standing.has(peg)))
@@ -552,21 +530,21 @@ test "finishing a board doesn't drill its holes again"
 }
 
 test "a peg is forced only if the fake's board lacks the hole that the job was given" {
-  drilled: List<Point> = [left, at(500, 100), at(500, 100), at(700, 700)]
+  drilled: List<Point> = [left, middle, middle, at(700, 700)]
   has_holes = each(true, false)
-  var gantry = FakeGantry.new(15, holes: if has_holes { drilled } else { [] })
+  var gantry = FakeGantry.new(radius, holes: if has_holes { drilled } else { [] })
   with Gantry = edit gantry { set_pegs(Job { ..three_pegs, drilled }) }
-  expect gantry.forced == if has_holes { [] } else { [at(500, 100), left] }
+  expect gantry.forced == if has_holes { [] } else { [middle, left] }
 }
 
 test "the holes are remembered through a second stop, apart from one whose drill jammed" {
-  var gantry = FakeGantry.new(15).jamming_at(:drill(at(500, 100)))
+  var gantry = FakeGantry.new(radius).jamming_at(:drill(middle))
   second = with Gantry = edit gantry {
     (stop_of(three_pegs) else panic("it jams")).rest_of_job(_ => false)
   }
 
   drills = second.plan().filter(command => command is :drill(_))
-  expect drills == [:drill(at(500, 100)), :drill(at(900, 100))]
+  expect drills == [:drill(middle), :drill(right)]
 
   gantry.clear_jam()
   gantry = gantry.jamming_at(:set_peg(left))
@@ -583,7 +561,7 @@ test "a caller's retry doesn't start a stopped job again"
   var attempts = 0
   backoff.retry(() => {
     attempts += 1
-    set_pegs(small_job) catch _ { fail error.new(503, "the gantry is busy") }
+    set_pegs(across_a_peg) catch _ { fail error.new(503, "the gantry is busy") }
   }) catch _ {}
 
   expect attempts == 1
@@ -605,7 +583,7 @@ test "a peg that was set without a word is in doubt, and isn't set again" {
 }
 
 fn stopped_at(command: Command, cause: Cause) -> Stopped {
-  commands = small_job.plan()
+  commands = across_a_peg.plan()
   position = commands.find(command) else panic("it's in the plan")
   halt = if cause is :not_recorded {
     Halt.by_keeper(position)
@@ -613,7 +591,7 @@ fn stopped_at(command: Command, cause: Cause) -> Stopped {
     Halt.at_command(position, cause)
   }
 
-  report(small_job, commands, halt)
+  report(across_a_peg, commands, halt)
 }
 
 test "the rest of a job asks about a peg only once the gantry has replied, even with a refusal" {
@@ -679,8 +657,13 @@ test "whatever is lost or late, no peg is struck or set twice, and the report is
 }
 
 test "a peg that has its hole and is out of reach stops the job after another is set"
-    with Gantry = FakeGantry.new(15, holes: [at(100, 610)]).reaching(at(600, 600)) {
-  job = Job { pegs: [left, at(100, 610), at(500, 500)], peg_radius: 15, drilled: [at(100, 610)] }
+    with Gantry = FakeGantry.new(radius, holes: [at(100, 610)]).reaching(at(600, 600)) {
+  job = Job {
+    pegs: [left, at(100, 610), at(500, 500)],
+    peg_radius: radius,
+    drilled: [at(100, 610)],
+  }
+
   stopped = stop_of(job) else panic("it stops")
   expect "{stopped}" == "the gantry couldn't reach a place in the job, with 1 of 3 pegs set"
   expect stopped.placed == [at(500, 500)] and stopped.in_doubt is none
@@ -688,29 +671,29 @@ test "a peg that has its hole and is out of reach stops the job after another is
 }
 
 test "a jam at a drill leaves the head lowered there, until the next job raises it"
-    with Gantry = FakeGantry.new(15).jamming_at(:drill(at(500, 100))) {
+    with Gantry = FakeGantry.new(radius).jamming_at(:drill(middle)) {
   stopped = stop_of(three_pegs) else panic("it jams")
   expect sent_frames().size == 7
-  expect Gantry.head == at(500, 100) and not Gantry.is_raised
+  expect Gantry.head == middle and not Gantry.is_raised
 
   Gantry.clear_jam()
   rest = stopped.rest_of_job(_ => panic("it asked"))
-  expect Gantry.head == at(500, 100) and not Gantry.is_raised
-  expect rest.plan()[..5] == [:begin, :raise, :travel(at(500, 100)), :lower, :drill(at(500, 100))]
+  expect Gantry.head == middle and not Gantry.is_raised
+  expect rest.plan()[..5] == [:begin, :raise, :travel(middle), :lower, :drill(middle)]
 }
 
-test "a job with no time to wait for a reply sends nothing" with Gantry = FakeGantry.new(15) {
+test "a job with no time to wait for a reply sends nothing" with Gantry = FakeGantry.new(radius) {
   stopped = stop_of(three_pegs, Patience { reply_timeout: 0ms }) else panic("it gives up")
   expect "{stopped}" == "the gantry stopped replying, with 0 of 3 pegs set"
   expect Gantry.carried_out.is_empty()
 }
 
 test "a second period or corner replaces the fake's first" {
-  var gantry = FakeGantry.new(15)
+  var gantry = FakeGantry.new(radius)
     .dropping_acknowledgments(period: 1)
     .dropping_acknowledgments(period: 100)
     .reaching(at(0, 0))
-    .reaching(at(900, 100))
+    .reaching(right)
 
   with Gantry = edit gantry { set_pegs(three_pegs) }
   expect sent_frames().size == 19

@@ -2,14 +2,10 @@
 
 import tasks
 import ./peg_gantry {
-  Cell, Command, Event, FakeGantry, FakeKeeper, Gantry, Job, Overlap, Point, Progress, Stopped,
-  crowded_job, frame_in, set_pegs,
+  Command, Event, FakeGantry, FakeKeeper, Gantry, Job, Overlap, Progress, Stopped, frame_in,
+  set_pegs,
 }
-
-pub const left = Point { x: 100, y: 100 }
-pub const middle = Point { x: 500, y: 100 }
-pub const right = Point { x: 900, y: 100 }
-pub const three_pegs = Job { pegs: [left, middle, right], peg_radius: 15 }
+import ./tests/helpers/jobs { Cell, crowded_job, left, middle, radius, right, three_pegs }
 
 const three_pegs_events: List<Event> = [
   :job(three_pegs),
@@ -25,7 +21,7 @@ const three_pegs_events: List<Event> = [
   :finished,
 ]
 
-with Gantry = FakeGantry.new(15)
+with Gantry = FakeGantry.new(radius)
 
 // Returns none if the job finishes.
 pub fn run_with(edit keeper: FakeKeeper, job: Job) -> Stopped? {
@@ -49,7 +45,8 @@ test "a record has a line for the job, each hole, each peg before and after, and
     == Progress { holes_drilled: 3, holes_planned: 3, pegs_set: 1, pegs_planned: 3 }
 }
 
-test "resends add no entries" with Gantry = FakeGantry.new(15).dropping_acknowledgments(period: 2) {
+test "resends add no entries"
+    with Gantry = FakeGantry.new(radius).dropping_acknowledgments(period: 2) {
   var keeper = FakeKeeper.new()
   expect run_with(edit keeper, three_pegs) is none
   expect sent_commands().size > three_pegs.plan().size
@@ -113,13 +110,13 @@ test "a job that's refused for an overlap leaves the earlier record alone" {
 
 test "a job with no pegs makes two entries" {
   var keeper = FakeKeeper.new()
-  job = Job { pegs: [], peg_radius: 15 }
+  job = Job { pegs: [], peg_radius: radius }
   expect run_with(edit keeper, job) is none
   expect events_of(keeper) == [:job(job), :finished]
 }
 
 test "a refused command gets no entry of its own"
-    with Gantry = FakeGantry.new(15).jamming_at(:set_peg(middle)) {
+    with Gantry = FakeGantry.new(radius).jamming_at(:set_peg(middle)) {
   var keeper = FakeKeeper.new()
   expect run_with(edit keeper, three_pegs)?.cause == :refused(:jammed)
   expect events_of(keeper) == three_pegs_events[..7]

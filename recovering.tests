@@ -3,9 +3,10 @@
 import ./peg_gantry {
   FakeGantry, FakeKeeper, Gantry, Job, Progress, Stopped, read_record, set_pegs,
 }
-import ./recording { left, middle, right, run_with, sent_commands, three_pegs }
+import ./recording { run_with, sent_commands }
+import ./tests/helpers/jobs { left, middle, radius, right, three_pegs }
 
-with Gantry = FakeGantry.new(15)
+with Gantry = FakeGantry.new(radius)
 
 const lines: List<Text> = [
   "job pegs=100,100;500,100;900,100 radius=15 standing= drilled= 8a3ee804\n",
@@ -69,14 +70,14 @@ test "a last line that lacks more than its newline doesn't count" {
 }
 
 test "a job that jammed reads as interrupted too"
-    with Gantry = FakeGantry.new(15).jamming_at(:travel(middle)) {
+    with Gantry = FakeGantry.new(radius).jamming_at(:travel(middle)) {
   var keeper = FakeKeeper.new()
   expect run_with(edit keeper, three_pegs)?.cause == :refused(:jammed)
   expect "{report_in(keeper.record)}" == "the job was interrupted, with 0 of 3 pegs set"
 }
 
 test "finishing asks about the peg in doubt once a begin has its reply"
-    with Gantry = FakeGantry.new(15, [right, middle], three_pegs.pegs) {
+    with Gantry = FakeGantry.new(radius, [right, middle], three_pegs.pegs) {
   rest = report_in(lines[..7].join("")).rest_of_job(peg => {
     expect peg == middle and sent_commands() == [:begin] and Gantry.read returned :received(_)
     true
@@ -87,14 +88,14 @@ test "finishing asks about the peg in doubt once a begin has its reply"
 }
 
 test "finishing waits for a begin's acknowledgment or refusal, even with no peg in doubt" {
-  with Gantry = each(FakeGantry.new(15), FakeGantry.new(15).jamming_at(:begin)) {
+  with Gantry = each(FakeGantry.new(radius), FakeGantry.new(radius).jamming_at(:begin)) {
     _ = report_in(lines[..2].join("")).rest_of_job(_ => panic("it asked"))
     expect sent_commands() == [:begin] and Gantry.read returned :received(_)
   }
 }
 
 test "finishing sends nothing after a jam or a keeper's failure"
-    with Gantry = FakeGantry.new(15).jamming_at(:drill(middle)) {
+    with Gantry = FakeGantry.new(radius).jamming_at(:drill(middle)) {
   var keeper = each(FakeKeeper.new(), FakeKeeper.new().failing_at(2))
   stopped = run_with(edit keeper, three_pegs) else panic("it stops")
   sent = sent_commands()
@@ -103,13 +104,13 @@ test "finishing sends nothing after a jam or a keeper's failure"
 }
 
 test "finishing asks nothing while the gantry is silent"
-    with Gantry = FakeGantry.new(15).dropping_acknowledgments(period: 1) {
+    with Gantry = FakeGantry.new(radius).dropping_acknowledgments(period: 1) {
   stopped = report_in(lines[..7].join(""))
   expect stopped.rest_of_job(_ => panic("it asked")) fails Stopped { cause: :no_reply, .. }
 }
 
 test "the job that finishes a board starts its own record, which is enough to go on from"
-    with Gantry = FakeGantry.new(15, [right], three_pegs.pegs) {
+    with Gantry = FakeGantry.new(radius, [right], three_pegs.pegs) {
   var keeper = FakeKeeper.new(lines[..7].join("")).failing_at(4)
   second = report_in(keeper.record).rest_of_job(_ => false)
   _ = run_with(edit keeper, second)

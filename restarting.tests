@@ -1,11 +1,11 @@
 // Jobs that stop, and the jobs that follow them on the same line.
 
 import ./peg_gantry {
-  Cause, Cell, FakeGantry, FakeKeeper, Frame, Gantry, Job, Kind, Patience, Point, Stopped,
-  crowded_job, frame_in, reply_from,
+  Cause, FakeGantry, FakeKeeper, Frame, Gantry, Job, Kind, Patience, Point, Stopped, frame_in,
+  reply_from,
 }
-import ./recording { left, middle, three_pegs }
 import ./recovering { report_in }
+import ./tests/helpers/jobs { Cell, at, crowded_job, left, middle, radius, three_pegs, two_pegs }
 
 // What happens to one frame that the client writes.
 type Fate =
@@ -149,8 +149,6 @@ fn line_for(job: Job) -> BadLine {
   BadLine { gantry: FakeGantry.new(job.peg_radius, job.standing) }
 }
 
-const two_pegs = Job { pegs: [Point { x: 100, y: 100 }, Point { x: 300, y: 100 }], peg_radius: 20 }
-
 test "the first job's late refusal doesn't stop the second" {
   var line = line_for(two_pegs)
   expect run(edit line, two_pegs, [:jams_slowly, :answered])?.cause == :refused(:jammed)
@@ -181,26 +179,24 @@ test "the first job's late acknowledgments don't count for the second" {
   expect line.sent.map(frame => frame.command) == [:begin, :begin]
 }
 
-const far_apart = Job { pegs: [Point { x: 100, y: 100 }, Point { x: 900, y: 100 }], peg_radius: 15 }
-
 test "the first job's refusal doesn't stop the second, even if it arrives after that has begun" {
-  var line = line_for(far_apart)
-  expect run(edit line, far_apart, [:jams_slowly], max_tries: 1)?.cause == :no_reply
+  var line = line_for(two_pegs)
+  expect run(edit line, two_pegs, [:jams_slowly], max_tries: 1)?.cause == :no_reply
   expect line.on_the_way.map(reply => reply.frame.kind) == [:refused(:jammed)]
 
-  expect run(edit line, far_apart, []) is none
-  expect_finished(line, far_apart)
+  expect run(edit line, two_pegs, []) is none
+  expect_finished(line, two_pegs)
 }
 
 test "the first job's acknowledgments don't hurry the second, even once that has begun" {
-  var line = line_for(far_apart)
-  expect run(edit line, far_apart, slow_start)?.cause == :no_reply
+  var line = line_for(two_pegs)
+  expect run(edit line, two_pegs, slow_start)?.cause == :no_reply
   expect line.on_the_way.map(reply => reply.frame.command) == [:begin, :raise, :raise]
 
   fates = List.filled(3, Fate.held_up_one_behind)
-  expect run(edit line, far_apart, fates, max_tries: 4) is none
+  expect run(edit line, two_pegs, fates, max_tries: 4) is none
   expect line.sent_early.is_empty()
-  expect_finished(line, far_apart)
+  expect_finished(line, two_pegs)
 }
 
 test "a board is finished on a line that holds late replies, wherever the first job stopped" {
@@ -216,7 +212,7 @@ test "a board is finished on a line that holds late replies, wherever the first 
 }
 
 // The command that sets this peg has a checksum that ends in 0xA5, the byte that starts a frame.
-const one_peg = Job { pegs: [Point { x: 238, y: 100 }], peg_radius: 20 }
+const one_peg = Job { pegs: [at(238, 100)], peg_radius: radius }
 
 // Runs `one_peg`, whose sixth command sets the peg.
 fn stop_at_the_peg(edit line: BadLine, trouble: [Fate]) -> Stopped {

@@ -1,4 +1,4 @@
-fn at(x: u16, y: u16) -> Point { Point { x, y } }
+import ../tests/helpers/jobs { at }
 
 test passes_within {
   at(0, 50), at(100, 50), at(50, 50), 10          => true  // Straight across it

@@ -1,9 +1,4 @@
-fn at(x: u16, y: u16) -> Point { Point { x, y } }
-
-fn lifting_to(place: Point) -> List<Command> { [:raise, :travel(place), :lower] }
-
-const left = at(100, 100)
-const right = at(300, 100)
+import ../tests/helpers/jobs { at, left, lifting_to, middle, right, three_pegs }
 
 test "holes are drilled without lifting, and the head rises off each peg that it sets" {
   expected: List<Command> = [
@@ -32,21 +27,20 @@ test "the drill is lifted over a standing peg only if that's in its way" {
     (121, List.filled(1, Command.travel(right))),
   )
 
-  commands = Job { pegs: [left, right], peg_radius: 20, standing: [at(200, u16(y))] }.plan()
+  commands = Job { pegs: [left, right], peg_radius: 20, standing: [at(middle.x, u16(y))] }.plan()
   expect commands[4..].starts_with([Command.drill(left)] + way + [Command.drill(right)])
 }
 
 test "a peg that has a hole is set without drilling, and the drill doesn't visit it" {
-  (first, second, third) = (at(100, 100), at(500, 100), at(900, 100))
-  drilled: List<Point> = [first, second, second, at(700, 700)]
-  expect Job { pegs: [first, second, third], peg_radius: 15, drilled }.plan()
+  drilled: List<Point> = [left, middle, middle, at(700, 700)]
+  expect Job { ..three_pegs, drilled }.plan()
     == [Command.begin]
-      + lifting_to(third)
-      + [Command.drill(third), :set_peg(third)]
-      + lifting_to(second)
-      + [Command.set_peg(second)]
-      + lifting_to(first)
-      + [Command.set_peg(first), :raise]
+      + lifting_to(right)
+      + [Command.drill(right), :set_peg(right)]
+      + lifting_to(middle)
+      + [Command.set_peg(middle)]
+      + lifting_to(left)
+      + [Command.set_peg(left), :raise]
 }
 
 test "a hole that's only near a peg's place doesn't count" {

@@ -1,4 +1,5 @@
 import crc
+import ../tests/helpers/jobs { Cell, across_a_peg, crowded_job, left, middle, radius, right }
 import ./record { record_of }
 
 const one_peg = Job { pegs: [left], peg_radius: radius, standing: [middle] }
@@ -30,7 +31,7 @@ test "an entry that contradicts those before it is damage" {
 test "a record is read whatever order its pegs were set in" {
   (first, second) = each((left, right), (right, left))
   events: List<Event> = [
-    :job(small_job),
+    :job(across_a_peg),
     :drilled(first),
     :setting(first),
     :set(first),

@@ -1,4 +1,4 @@
-fn at(x: u16, y: u16) -> Point { Point { x, y } }
+import ../tests/helpers/jobs { at, radius }
 
 const sample_events: List<Event> = [
   :job(Job {

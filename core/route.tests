@@ -1,4 +1,4 @@
-fn at(x: u16, y: u16) -> Point { Point { x, y } }
+import ../tests/helpers/jobs { at }
 
 test "a shuffled outline is followed around" {
   expect nearest_first([at(30, 40), at(10, 10), at(30, 10), at(10, 40), at(20, 10), at(20, 40)])
