@@ -4,20 +4,20 @@ import crc
 import ./core/geometry
 import ./peg_gantry {
   BlockedBrush, Brush, Command, FakeGantry, FakeKeeper, Frame, Gantry, HolesPerVisit, Job, Overlap,
-  Point, Stopped, read_record, reply_from, set_pegs,
+  Point, read_record, reply_from, set_pegs,
 }
-import ./recording { run_with, sent_commands }
-import ./recovering { report_in }
 import ./tests/helpers/jobs {
   Cell, FewHoles, at, brush_place, crowded_job, left, lifting_to, middle, radius, right, three_pegs,
   with_brush,
 }
+import ./tests/helpers/outcomes { expect_finished, report_in, stop_of }
+import ./tests/helpers/traffic { sent_commands }
 
 with Gantry = FakeGantry.new(radius)
 
 fn lines_kept_by(job: Job) -> List<Text> {
   var keeper = FakeKeeper.new()
-  expect run_with(edit keeper, job) is none
+  expect stop_of(job, keeper: entry => keeper.store(entry)) is none
   keeper.entries.map(entry => entry.line)
 }
 
@@ -137,7 +137,11 @@ test "a job whose brush is blocked sends nothing, and leaves the earlier record 
   peg = each(brush_place, at(0, 515), at(9, 488))
   job = with_brush(Job { ..three_pegs, standing: [at(2000, 2000), peg] }, each(1, 2))
   var keeper = FakeKeeper.new("an earlier record\n")
-  expect run_with(edit keeper, job) fails BlockedBrush { brush: brush_place, peg }
+  expect stop_of(job, keeper: entry => keeper.store(entry)) fails BlockedBrush {
+    brush: brush_place,
+    peg,
+  }
+
   expect Gantry.write never called
   expect keeper.entries.is_empty()
 }
@@ -164,16 +168,12 @@ test "a blocked brush's message names both places" {
     == "the peg at (0, 510) blocks the brush at (0, 500)"
 }
 
-fn stop_of(job: Job) -> Stopped {
-  set_pegs(job) catch Stopped(stopped) { return stopped }
-  panic("the job stops")
-}
-
 test "the job that finishes a board after a jam counts its own holes"
     with Gantry = FakeGantry.new(radius).jamming_at(:drill(middle)) {
   (fourth, fifth) = (at(1300, 100), at(1700, 100))
   job = with_brush(Job { ..three_pegs, pegs: three_pegs.pegs + [fourth, fifth] }, 2)
-  rest = stop_of(job).rest_of_job(_ => panic("it asked"))
+  stopped = stop_of(job) else panic("it jams")
+  rest = stopped.rest_of_job(_ => panic("it asked"))
   Gantry.clear_jam()
   before = Gantry.carried_out.size
   set_pegs(rest)
@@ -195,7 +195,7 @@ test "stops that come often enough keep the head from ever visiting the brush" {
   for hole in jams { gantry = gantry.jamming_at(:drill(hole)) }
   with Gantry = edit gantry {
     for _ in jams {
-      stopped = stop_of(job)
+      stopped = stop_of(job) else panic("it jams")
       Gantry.clear_jam()
       job = stopped.rest_of_job(_ => panic("it asked"))
     }
@@ -203,7 +203,8 @@ test "stops that come often enough keep the head from ever visiting the brush" {
     set_pegs(job)
   }
 
-  expect gantry.holes == pegs and gantry.standing.sorted() == pegs
+  expect gantry.holes == pegs
+  expect_finished(gantry, Job { pegs, peg_radius: radius })
   expect not gantry.carried_out.has(:travel(brush_place))
 }
 
@@ -215,8 +216,8 @@ test "the job that finishes a board from its record counts its own holes" {
 
 test "a visit makes no entry, and doesn't count in the progress" {
   var brushed = FakeKeeper.new(), plain = FakeKeeper.new()
-  expect run_with(edit brushed, with_brush(three_pegs, 1)) is none
-  expect run_with(edit plain, three_pegs) is none
+  expect stop_of(with_brush(three_pegs, 1), keeper: entry => brushed.store(entry)) is none
+  expect stop_of(three_pegs, keeper: entry => plain.store(entry)) is none
   expect brushed.entries.size == 11
   expect brushed.entries[1..].map(entry => entry.event)
     == plain.entries[1..].map(entry => entry.event)
@@ -226,7 +227,7 @@ test "a visit makes no entry, and doesn't count in the progress" {
 test "a brush that's out of reach stops the job at its first visit"
     with Gantry = FakeGantry.new(radius).reaching(at(1000, 400)) {
   job = with_brush(three_pegs, 1)
-  stopped = stop_of(job)
+  stopped = stop_of(job) else panic("it stops")
   expect sent_commands().last() == :travel(brush_place)
   expect "{stopped}" == "the gantry couldn't reach a place in the job, with 0 of 3 pegs set"
   expect stopped.rest_of_job(_ => panic("it asked"))
@@ -235,12 +236,16 @@ test "a brush that's out of reach stops the job at its first visit"
 
 test "a board whose brush is at one of its own pegs is finished, wherever it jams" {
   job = with_brush(three_pegs, 1, each(three_pegs.pegs))
-  with Gantry = FakeGantry.new(radius).jamming_at(each(job.plan())) {
-    rest = stop_of(job).rest_of_job(peg => Gantry.standing.has(peg))
+  var gantry = FakeGantry.new(radius).jamming_at(each(job.plan()))
+  with Gantry = edit gantry {
+    stopped = stop_of(job) else panic("it jams")
+    rest = stopped.rest_of_job(peg => Gantry.standing.has(peg))
     Gantry.clear_jam()
     set_pegs(rest)
-    expect Gantry.standing == [right, middle, left] and Gantry.struck.is_empty()
   }
+
+  expect gantry.standing == [right, middle, left]
+  expect_finished(gantry, job)
 }
 
 // A plain model, which adds the visits to the work of a job with no brush.

@@ -3,21 +3,23 @@
 import ./peg_gantry {
   FakeGantry, FakeKeeper, Gantry, Job, Point, Stopped, read_record, reply_from, set_pegs,
 }
-import ./tests/helpers/jobs { Cell, FewHoles, brush_place, crowded_job, three_pegs, with_brush }
+import ./tests/helpers/jobs {
+  Cell, FewHoles, Percent, brush_place, crowded_job, three_pegs, with_brush,
+}
+import ./tests/helpers/outcomes { expect_finished }
+import ./tests/helpers/traffic { FaultPeriod }
 
 // A run has few enough steps that a board takes several.
 type Step = Int where 1 <= it <= 24
-type Percent = Int where 0 <= it <= 100
-type Period = Int where 2 <= it <= 6
 
 type Death =
   | in_entry(number: Step, stored: Percent)
   | at_frame(number: Step, is_late: Bool)  // A late one reaches the gantry just before the next.
 
 // A line to the fake, which a program can't use once it has died.
-type Line {
+type DyingLine {
   gantry: FakeGantry,
-  loses_every: Period?,  // With 3, every third reply is lost.
+  loses_every: FaultPeriod?,  // With 3, every third reply is lost.
   on_the_way: List<u8>? = none,
   unread: List<u8> = [],
 
@@ -27,7 +29,7 @@ type Line {
   is_dead: Bool = false,
 }
 
-Line is Gantry {
+DyingLine is Gantry {
   fn write(edit self, bytes: [u8]) -> Gantry.write {
     if @is_dead { return :closed }
     if @on_the_way.take() is some(late) { @deliver(late) }
@@ -50,7 +52,7 @@ Line is Gantry {
   }
 }
 
-fn Line.deliver(edit self, request: [u8]) {
+fn DyingLine.deliver(edit self, request: [u8]) {
   reply = reply_from(edit @gantry, request)
   if @loses_every is some(period) and @frames % period == 0 { return }
   @unread.append(reply.encode())
@@ -58,8 +60,13 @@ fn Line.deliver(edit self, request: [u8]) {
 
 // One run of a program, which starts the job if there's no record yet. Returns how many questions
 // it asked.
-fn run(edit line: Line, edit keeper: FakeKeeper, first_job: Job, death: Death?) -> Int {
-  line = Line { ..line, death, frames: 0, is_dead: false }
+fn run_program(
+  edit line: DyingLine,
+  edit keeper: FakeKeeper,
+  first_job: Job,
+  death: Death?,
+) -> Int {
+  line = DyingLine { ..line, death, frames: 0, is_dead: false }
   keeper = FakeKeeper.new(keeper.record)
   var questions = 0
   with Gantry = edit line {
@@ -95,12 +102,16 @@ fn holes_listed(job: Job, record: [u8]) -> List<Point> {
   })
 }
 
-fn expect_to_finish(job: Job, deaths: [Death], loses_every: Period? = none) {
-  var line = Line { gantry: FakeGantry.new(job.peg_radius, job.standing, job.drilled), loses_every }
+fn expect_to_finish(job: Job, deaths: [Death], loses_every: FaultPeriod? = none) {
+  var line = DyingLine {
+    gantry: FakeGantry.new(job.peg_radius, job.standing, job.drilled),
+    loses_every,
+  }
+
   var keeper = FakeKeeper.new(), listed = copy job.drilled
   for earlier_deaths in 0..=deaths.size {
     holes_before = line.gantry.holes.size
-    questions = run(edit line, edit keeper, job, deaths.get(earlier_deaths))
+    questions = run_program(edit line, edit keeper, job, deaths.get(earlier_deaths))
     expect questions <= min(earlier_deaths, 1)
     expect line.gantry.holes[holes_before..].all(hole => not listed.has(hole))
     expect line.gantry.holes.size - Set.of(line.gantry.holes).size <= earlier_deaths
@@ -108,8 +119,7 @@ fn expect_to_finish(job: Job, deaths: [Death], loses_every: Period? = none) {
   }
 
   expect read_record(keeper.record) == :finished
-  expect line.gantry.standing.sorted() == (job.standing + job.pegs).sorted()
-  expect line.gantry.struck.is_empty() and line.gantry.forced.is_empty()
+  expect_finished(line.gantry, job)
 }
 
 fn deaths_of_three_pegs() -> List<Death> {
@@ -137,7 +147,7 @@ test "a board is finished from its record however often the program dies, on a b
   cells: List<(Cell, Cell, Bool)>,
   holes: Cell,
   deaths: List<Death>,
-  loses_every: Period?,
+  loses_every: FaultPeriod?,
 ) {
   job = crowded_job(cells)
   expect_to_finish(Job { ..job, drilled: job.pegs.first_items(holes) }, deaths, loses_every)
@@ -148,7 +158,7 @@ test "a board with a brush is finished from its record however often the program
   cells: List<(Cell, Cell, Bool)>,
   holes_per_visit: FewHoles,
   deaths: List<Death>,
-  loses_every: Period?,
+  loses_every: FaultPeriod?,
 ) {
   job = crowded_job(cells)
   place = job.pegs.last() else brush_place

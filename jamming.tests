@@ -1,11 +1,11 @@
 // Fakes that are told to fail more than once.
 
-import ./peg_gantry { Command, FakeGantry, FakeKeeper, Frame, Gantry, Job, reply_from, stop_of }
-import ./recording { run_with }
+import ./peg_gantry { Command, FakeGantry, FakeKeeper, Frame, Gantry, Job, reply_from }
 import ./tests/helpers/jobs { left, middle, radius, three_pegs }
+import ./tests/helpers/outcomes { expect_finished, stop_of }
 
-// Finishes the board, clearing each jam, and returns the stops on the way.
-fn stops_of(edit gantry: FakeGantry, job: Job) -> List<Text> {
+// Finishes the board, clearing each jam, and returns the message of each stop on the way.
+fn finish_through_jams(edit gantry: FakeGantry, job: Job) -> List<Text> {
   var rest = copy job, stops = List<Text>()
   with Gantry = edit gantry {
     while stop_of(rest) is some(stopped) {
@@ -22,21 +22,21 @@ test "two jams both happen, in whichever order they were named" {
   (at_peg, at_hole) = (Command.set_peg(left), Command.drill(middle))
   (first, second) = each((at_peg, at_hole), (at_hole, at_peg))
   var gantry = FakeGantry.new(radius).jamming_at(first).jamming_at(second)
-  expect stops_of(edit gantry, three_pegs) == [
+  expect finish_through_jams(edit gantry, three_pegs) == [
     "the gantry jammed, with 0 of 3 pegs set",
     "the gantry jammed, with 2 of 3 pegs set, and the one at (100, 100) may or may not be",
   ]
 
-  expect gantry.standing.sorted() == three_pegs.pegs
-  expect gantry.struck.is_empty() and gantry.forced.is_empty()
+  expect_finished(gantry, three_pegs)
 }
 
 test "a jam that's named twice happens twice" {
   var gantry = FakeGantry.new(radius).jamming_at(:drill(middle)).jamming_at(:drill(middle))
-  expect stops_of(edit gantry, three_pegs)
+  expect finish_through_jams(edit gantry, three_pegs)
     == ["the gantry jammed, with 0 of 3 pegs set", "the gantry jammed, with 0 of 3 pegs set"]
 
-  expect gantry.holes == three_pegs.pegs and gantry.standing.sorted() == three_pegs.pegs
+  expect gantry.holes == three_pegs.pegs
+  expect_finished(gantry, three_pegs)
 }
 
 // With so few commands, a step often sends one that was named.
@@ -90,7 +90,10 @@ test "the fake keeper fails at each entry that's named, and at no other" (named:
   for number in named { keeper = keeper.failing_at(number) }
 
   while keeper.entries.size < 12 {
-    stop = with Gantry = FakeGantry.new(radius) { run_with(edit keeper, three_pegs) }
+    stop = with Gantry = FakeGantry.new(radius) {
+      stop_of(three_pegs, keeper: entry => keeper.store(entry))
+    }
+
     if stop is not none { failed_at.push(keeper.entries.size) }
   }
 

@@ -5,27 +5,18 @@ import sim
 import ./tests/helpers/jobs {
   Cell, across_a_peg, at, crowded_job, left, middle, on_grid, radius, right, three_pegs, two_pegs,
 }
+import ./tests/helpers/outcomes { expect_finished, stop_of }
+import ./tests/helpers/traffic { FaultPeriod, frame_in, reply, request, sent_commands, sent_frames }
 
 with Gantry = FakeGantry.new(radius, [middle])
 
-fn request(sequence: u32, command: Command, job_id: u32 = 0) -> List<u8> {
-  Frame { kind: :request, sequence, command, job_id }.encode()
-}
-
-fn reply(kind: Kind, sequence: u32, command: Command, job_id: u32 = 0) -> List<u8> {
-  Frame { kind, sequence, command, job_id }.encode()
-}
-
-pub fn frame_in(bytes: [u8]) -> Frame { Frame.decode(bytes) else panic("it's one whole frame") }
-
-// This doesn't go through the port, where each call would count against a client's timeout.
+// This doesn't go through the port, where each call would count against a client's timeout. It
+// can't be in tests/helpers/, since only this module may call the fake's methods directly.
 pub fn reply_from(edit gantry: FakeGantry, bytes: [u8]) -> Frame {
   _ = gantry.write(bytes)
   :received(answer) = gantry.read() else panic("the fake answers every request")
   frame_in(answer)
 }
-
-fn sent_frames() -> List<Frame> { Gantry.write.calls.map(call => frame_in(call.args.bytes)) }
 
 // Whether the head has been told to rise since it was last told to come down.
 fn was_told_to_rise() -> Bool {
@@ -39,11 +30,11 @@ fn was_acknowledged(sequence: u32, command: Command) -> Bool {
 }
 
 test "a job drills its holes, sets its pegs and leaves the head raised" {
-  set_pegs(across_a_peg)
-  expect Gantry.holes == [left, right]
-  expect Gantry.standing == [middle, right, left]
-  expect Gantry.struck.is_empty() and Gantry.forced.is_empty() and Gantry.is_raised
-  expect Gantry.carried_out == across_a_peg.plan()
+  var gantry = FakeGantry.new(radius, [middle])
+  with Gantry = edit gantry { set_pegs(across_a_peg) }
+  expect_finished(gantry, across_a_peg)
+  expect gantry.holes == [left, right] and gantry.standing == [middle, right, left]
+  expect gantry.is_raised and gantry.carried_out == across_a_peg.plan()
 }
 
 test "the head is raised before each traverse across the standing peg" {
@@ -239,8 +230,6 @@ test "the fake corrupts frames and not writes" {
   }
 }
 
-type FaultPeriod = Int where 2 <= it <= 6
-
 type PieceSize = Int where 1 <= it <= 60
 
 test "the fake does the same with a stream of requests, however that's cut into writes" (
@@ -334,8 +323,7 @@ test "each peg is set once and none is struck, whatever the line loses" (
   with Gantry = edit gantry { set_pegs(job) }
   expect gantry.carried_out == job.plan()
   expect gantry.holes.sorted() == job.pegs.sorted()
-  expect gantry.standing.sorted() == (job.standing + job.pegs).sorted()
-  expect gantry.struck.is_empty() and gantry.forced.is_empty()
+  expect_finished(gantry, job)
 }
 
 test "a peg that's out of reach stops the job before any peg is set" (
@@ -369,7 +357,7 @@ test "holes that are there already spare their drilling and its visit, and chang
   job = Job { ..plain, drilled }
   var gantry = FakeGantry.new(radius, job.standing, drilled)
   with Gantry = edit gantry { set_pegs(job) }
-  expect gantry.struck.is_empty() and gantry.forced.is_empty()
+  expect_finished(gantry, job)
 
   work = plain.plan().filter(command => {
     command is :set_peg(_) or (command is :drill(hole) and not drilled.has(hole))
@@ -487,12 +475,6 @@ test "a canceled job sends nothing more"
   expect Gantry.write.calls.size == 2
 }
 
-pub fn stop_of(job: Job, patience: Patience = Patience {}) -> Stopped?
-    fails BlockedBrush | Overlap {
-  set_pegs(job, patience) catch Stopped(stopped) { return stopped }
-  none
-}
-
 const longer_job = Job { ..across_a_peg, pegs: [left, right, at(1300, 100), at(1700, 100)] }
 
 test "a stop says which pegs are set, in doubt and left"
@@ -514,19 +496,19 @@ test "a board can be finished after a jam at any command" {
     set_pegs(stopped.rest_of_job(peg => Gantry.standing.has(peg)))
   }
 
-  expect gantry.standing.sorted() == (longer_job.pegs + [middle]).sorted()
-  expect gantry.struck.is_empty() and gantry.forced.is_empty()
+  expect_finished(gantry, longer_job)
 }
 
-test "finishing a board doesn't drill its holes again"
-    with Gantry = FakeGantry.new(radius).jamming_at(:set_peg(middle)) {
-  stopped = stop_of(three_pegs) else panic("it jams")
-  Gantry.clear_jam()
-  set_pegs(stopped.rest_of_job(peg => Gantry.standing.has(peg)))
+test "finishing a board doesn't drill its holes again" {
+  var gantry = FakeGantry.new(radius).jamming_at(:set_peg(middle))
+  with Gantry = edit gantry {
+    stopped = stop_of(three_pegs) else panic("it jams")
+    Gantry.clear_jam()
+    set_pegs(stopped.rest_of_job(peg => Gantry.standing.has(peg)))
+  }
 
-  expect Gantry.holes == three_pegs.pegs
-  expect Gantry.standing.sorted() == three_pegs.pegs
-  expect Gantry.struck.is_empty() and Gantry.forced.is_empty()
+  expect gantry.holes == three_pegs.pegs
+  expect_finished(gantry, three_pegs)
 }
 
 test "a peg is forced only if the fake's board lacks the hole that the job was given" {
@@ -623,7 +605,7 @@ test "if the gantry stays silent, the rest of a job asks nothing and gives the s
   patience = Patience { max_tries: 3 }
   expected = stopped_at(command, :no_reply)
   expect stopped.rest_of_job(_ => panic("it asked"), patience) fails expected
-  expect sent_frames().map(frame => frame.command) == [:begin, :begin, :begin]
+  expect sent_commands() == [:begin, :begin, :begin]
 }
 
 test "the rest of a job sends nothing after a refusal or a keeper's failure, and else one begin" {
@@ -638,22 +620,23 @@ test "the rest of a job sends nothing after a refusal or a keeper's failure, and
 
   stopped = stopped_at(each(:set_peg(right), :drill(right)), cause)
   expect stopped.rest_of_job(_ => false).pegs.sorted() == [left, right]
-  expect sent_frames().map(frame => frame.command) == List.filled(begins, Command.begin)
+  expect sent_commands() == List.filled(begins, Command.begin)
 }
 
 test "whatever is lost or late, no peg is struck or set twice, and the report is true" {
   patience = Patience { max_tries: each(1, 3) }
-  stop = simulate(() => stop_of(longer_job, patience))
-  if stop is some(stopped) {
-    certain = [middle] + stopped.placed
-    expect Gantry.standing == certain
-      or (stopped.in_doubt is some(peg) and Gantry.standing == certain + [peg])
+  var gantry = FakeGantry.new(radius, [middle])
+  with Gantry = edit gantry {
+    if simulate(() => stop_of(longer_job, patience)) is some(stopped) {
+      certain = [middle] + stopped.placed
+      expect Gantry.standing == certain
+        or (stopped.in_doubt is some(peg) and Gantry.standing == certain + [peg])
 
-    set_pegs(stopped.rest_of_job(peg => Gantry.standing.has(peg)))
+      set_pegs(stopped.rest_of_job(peg => Gantry.standing.has(peg)))
+    }
   }
 
-  expect Gantry.standing.sorted() == (longer_job.pegs + [middle]).sorted()
-  expect Gantry.struck.is_empty() and Gantry.forced.is_empty()
+  expect_finished(gantry, longer_job)
 }
 
 test "a peg that has its hole and is out of reach stops the job after another is set"
@@ -697,5 +680,5 @@ test "a second period or corner replaces the fake's first" {
 
   with Gantry = edit gantry { set_pegs(three_pegs) }
   expect sent_frames().size == 19
-  expect sent_frames().map(frame => frame.command) == three_pegs.plan()
+  expect sent_commands() == three_pegs.plan()
 }

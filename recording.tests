@@ -2,10 +2,11 @@
 
 import tasks
 import ./peg_gantry {
-  Command, Event, FakeGantry, FakeKeeper, Gantry, Job, Overlap, Progress, Stopped, frame_in,
-  set_pegs,
+  Event, FakeGantry, FakeKeeper, Gantry, Job, Overlap, Progress, Stopped, set_pegs,
 }
 import ./tests/helpers/jobs { Cell, crowded_job, left, middle, radius, right, three_pegs }
+import ./tests/helpers/outcomes { expect_finished, stop_of }
+import ./tests/helpers/traffic { sent_commands }
 
 const three_pegs_events: List<Event> = [
   :job(three_pegs),
@@ -23,21 +24,11 @@ const three_pegs_events: List<Event> = [
 
 with Gantry = FakeGantry.new(radius)
 
-// Returns none if the job finishes.
-pub fn run_with(edit keeper: FakeKeeper, job: Job) -> Stopped? {
-  set_pegs(job, keeper: entry => keeper.store(entry)) catch Stopped(stopped) { return stopped }
-  none
-}
-
-pub fn sent_commands() -> List<Command> {
-  Gantry.write.calls.map(call => frame_in(call.args.bytes).command)
-}
-
 fn events_of(keeper: FakeKeeper) -> List<Event> { keeper.entries.map(entry => entry.event) }
 
 test "a record has a line for the job, each hole, each peg before and after, and the end" {
   var keeper = FakeKeeper.new("an earlier record\n")
-  expect run_with(edit keeper, three_pegs) is none
+  expect stop_of(three_pegs, keeper: entry => keeper.store(entry)) is none
   expect events_of(keeper) == three_pegs_events
   expect keeper.record == keeper.entries.flat_map(entry => copy entry.line.bytes)
   expect keeper.record.count(byte => byte == '\n') == 11
@@ -48,7 +39,7 @@ test "a record has a line for the job, each hole, each peg before and after, and
 test "resends add no entries"
     with Gantry = FakeGantry.new(radius).dropping_acknowledgments(period: 2) {
   var keeper = FakeKeeper.new()
-  expect run_with(edit keeper, three_pegs) is none
+  expect stop_of(three_pegs, keeper: entry => keeper.store(entry)) is none
   expect sent_commands().size > three_pegs.plan().size
   expect events_of(keeper) == three_pegs_events
 }
@@ -104,27 +95,27 @@ test "a keeper that works changes none of the commands, and is told what the gan
 test "a job that's refused for an overlap leaves the earlier record alone" {
   var keeper = FakeKeeper.new("an earlier record\n")
   job = Job { ..three_pegs, pegs: [left, middle, left] }
-  expect run_with(edit keeper, job) fails Overlap { .. }
+  expect stop_of(job, keeper: entry => keeper.store(entry)) fails Overlap { .. }
   expect keeper.entries.is_empty() and keeper.record == "an earlier record\n".bytes
 }
 
 test "a job with no pegs makes two entries" {
   var keeper = FakeKeeper.new()
   job = Job { pegs: [], peg_radius: radius }
-  expect run_with(edit keeper, job) is none
+  expect stop_of(job, keeper: entry => keeper.store(entry)) is none
   expect events_of(keeper) == [:job(job), :finished]
 }
 
 test "a refused command gets no entry of its own"
     with Gantry = FakeGantry.new(radius).jamming_at(:set_peg(middle)) {
   var keeper = FakeKeeper.new()
-  expect run_with(edit keeper, three_pegs)?.cause == :refused(:jammed)
+  expect stop_of(three_pegs, keeper: entry => keeper.store(entry))?.cause == :refused(:jammed)
   expect events_of(keeper) == three_pegs_events[..7]
 }
 
 fn stop_at_entry(number: Int) -> Stopped {
   var keeper = FakeKeeper.new().failing_at(number)
-  stopped = run_with(edit keeper, three_pegs) else panic("the keeper fails")
+  stopped = stop_of(three_pegs, keeper: entry => keeper.store(entry)) else panic("the keeper fails")
   expect events_of(keeper) == three_pegs_events[..number]
   stopped
 }
@@ -149,28 +140,31 @@ test "nothing is sent if the first entry isn't stored" {
 }
 
 test "wherever the keeper fails, the report is true and the board can be finished from it" {
-  stopped = stop_at_entry(each(1..=11))
-  expect stopped.cause == :not_recorded and stopped.in_doubt is none
-  expect stopped.placed == Gantry.standing
+  var gantry = FakeGantry.new(radius)
+  with Gantry = edit gantry {
+    stopped = stop_at_entry(each(1..=11))
+    expect stopped.cause == :not_recorded and stopped.in_doubt is none
+    expect stopped.placed == Gantry.standing
+    set_pegs(stopped.rest_of_job(_ => panic("it asked")))
+  }
 
-  set_pegs(stopped.rest_of_job(_ => panic("it asked")))
-  expect Gantry.holes == three_pegs.pegs and Gantry.standing.sorted() == three_pegs.pegs
-  expect Gantry.struck.is_empty() and Gantry.forced.is_empty()
+  expect gantry.holes == three_pegs.pegs
+  expect_finished(gantry, three_pegs)
 }
 
 test "the fake keeper stores part of the entry that it fails at" {
   var keeper = FakeKeeper.new().failing_at(2, after_bytes: 5)
-  _ = run_with(edit keeper, three_pegs)
+  _ = stop_of(three_pegs, keeper: entry => keeper.store(entry))
   expect keeper.record == "{keeper.entries[0].line}drill".bytes
 }
 
 test "the fake keeper stores a job entry whole or not at all" {
   var keeper = FakeKeeper.new()
-  _ = run_with(edit keeper, three_pegs)
+  _ = stop_of(three_pegs, keeper: entry => keeper.store(entry))
   (earlier, line) = (keeper.record, keeper.entries[0].line)
 
   after_bytes = each(0, line.size - 1, line.size, line.size + 1)
   keeper = keeper.failing_at(1, after_bytes)
-  expect run_with(edit keeper, three_pegs)?.cause == :not_recorded
+  expect stop_of(three_pegs, keeper: entry => keeper.store(entry))?.cause == :not_recorded
   expect keeper.record == if after_bytes < line.size { earlier[..] } else { line.bytes }
 }

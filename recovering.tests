@@ -3,8 +3,9 @@
 import ./peg_gantry {
   FakeGantry, FakeKeeper, Gantry, Job, Progress, Stopped, read_record, set_pegs,
 }
-import ./recording { run_with, sent_commands }
 import ./tests/helpers/jobs { left, middle, radius, right, three_pegs }
+import ./tests/helpers/outcomes { report_in, stop_of }
+import ./tests/helpers/traffic { sent_commands }
 
 with Gantry = FakeGantry.new(radius)
 
@@ -22,14 +23,9 @@ const lines: List<Text> = [
   "finished 2b64133c\n",
 ]
 
-pub fn report_in(record: [u8]) -> Stopped {
-  :interrupted(stopped) = read_record(record) else panic("the record is unfinished")
-  stopped
-}
-
 test "those lines are what the job stores" {
   var keeper = FakeKeeper.new()
-  expect run_with(edit keeper, three_pegs) is none
+  expect stop_of(three_pegs, keeper: entry => keeper.store(entry)) is none
   expect keeper.record == lines.join("").bytes
 }
 
@@ -72,7 +68,7 @@ test "a last line that lacks more than its newline doesn't count" {
 test "a job that jammed reads as interrupted too"
     with Gantry = FakeGantry.new(radius).jamming_at(:travel(middle)) {
   var keeper = FakeKeeper.new()
-  expect run_with(edit keeper, three_pegs)?.cause == :refused(:jammed)
+  expect stop_of(three_pegs, keeper: entry => keeper.store(entry))?.cause == :refused(:jammed)
   expect "{report_in(keeper.record)}" == "the job was interrupted, with 0 of 3 pegs set"
 }
 
@@ -97,7 +93,7 @@ test "finishing waits for a begin's acknowledgment or refusal, even with no peg 
 test "finishing sends nothing after a jam or a keeper's failure"
     with Gantry = FakeGantry.new(radius).jamming_at(:drill(middle)) {
   var keeper = each(FakeKeeper.new(), FakeKeeper.new().failing_at(2))
-  stopped = run_with(edit keeper, three_pegs) else panic("it stops")
+  stopped = stop_of(three_pegs, keeper: entry => keeper.store(entry)) else panic("it stops")
   sent = sent_commands()
   expect stopped.rest_of_job(_ => panic("it asked")).drilled == [left]
   expect sent_commands() == sent
@@ -113,7 +109,7 @@ test "the job that finishes a board starts its own record, which is enough to go
     with Gantry = FakeGantry.new(radius, [right], three_pegs.pegs) {
   var keeper = FakeKeeper.new(lines[..7].join("")).failing_at(4)
   second = report_in(keeper.record).rest_of_job(_ => false)
-  _ = run_with(edit keeper, second)
+  _ = stop_of(second, keeper: entry => keeper.store(entry))
   expect keeper.entries[0].event == :job(second) and keeper.entries[2].event == :set(middle)
   expect keeper.entries[0].progress == Progress { pegs_planned: 2 }
   expect keeper.record == keeper.entries[..3].flat_map(entry => copy entry.line.bytes)
@@ -125,13 +121,13 @@ test "the job that finishes a board starts its own record, which is enough to go
 
 test "a board whose record lacks only its end is finished by a job with no pegs" {
   var keeper = FakeKeeper.new().failing_at(11)
-  stopped = run_with(edit keeper, three_pegs) else panic("the keeper fails")
+  stopped = stop_of(three_pegs, keeper: entry => keeper.store(entry)) else panic("the keeper fails")
   expect "{stopped}" == "the record couldn't be kept, with 3 of 3 pegs set"
   expect "{report_in(keeper.record)}" == "the job was interrupted, with 3 of 3 pegs set"
 
   rest = report_in(keeper.record).rest_of_job(_ => panic("it asked"))
   expect rest.plan() == [:begin, :raise]
-  expect run_with(edit keeper, rest) is none
+  expect stop_of(rest, keeper: entry => keeper.store(entry)) is none
   expect keeper.record.count(byte => byte == '\n') == 2 and read_record(keeper.record) == :finished
 }
 

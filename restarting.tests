@@ -1,11 +1,13 @@
 // Jobs that stop, and the jobs that follow them on the same line.
 
 import ./peg_gantry {
-  Cause, FakeGantry, FakeKeeper, Frame, Gantry, Job, Kind, Patience, Point, Stopped, frame_in,
-  reply_from,
+  Cause, FakeGantry, FakeKeeper, Frame, Gantry, Job, Kind, Patience, Point, Stopped, reply_from,
 }
-import ./recovering { report_in }
-import ./tests/helpers/jobs { Cell, at, crowded_job, left, middle, radius, three_pegs, two_pegs }
+import ./tests/helpers/jobs {
+  Cell, Percent, at, crowded_job, left, middle, radius, three_pegs, two_pegs,
+}
+import ./tests/helpers/outcomes { expect_finished, report_in, stop_of }
+import ./tests/helpers/traffic { frame_in }
 
 // What happens to one frame that the client writes.
 type Fate =
@@ -118,14 +120,10 @@ fn BadLine.start_job(edit self, fates: [Fate]) {
   @gantry.clear_jam()
 }
 
-// Returns none if the job finishes.
-fn run(edit line: BadLine, job: Job, fates: [Fate], max_tries: Int = 2) -> Stopped? {
-  line.start_job(fates)
-  with Gantry = edit line {
-    peg_gantry.set_pegs(job, Patience { max_tries }) catch Stopped(stopped) { return stopped }
-  }
-
-  none
+// `stop_of`, for a new job whose frames meet these fates.
+fn BadLine.stop_of(edit self, job: Job, fates: [Fate], max_tries: Int = 2) -> Stopped? {
+  @start_job(fates)
+  with Gantry = edit self { stop_of(job, Patience { max_tries }) }
 }
 
 // It looks at the board when it's asked to, and tries again until the gantry has caught up.
@@ -151,19 +149,19 @@ fn line_for(job: Job) -> BadLine {
 
 test "the first job's late refusal doesn't stop the second" {
   var line = line_for(two_pegs)
-  expect run(edit line, two_pegs, [:jams_slowly, :answered])?.cause == :refused(:jammed)
+  expect line.stop_of(two_pegs, [:jams_slowly, :answered])?.cause == :refused(:jammed)
   expect line.arrived.map(reply => reply.frame.kind) == [:refused(:jammed)]
 
-  expect run(edit line, two_pegs, []) is none
+  expect line.stop_of(two_pegs, []) is none
   expect line.gantry.standing.sorted() == two_pegs.pegs
 }
 
 test "a long queue of old replies doesn't stop a job" {
   var line = line_for(two_pegs)
   fates = List.filled(200, Fate.jams_slowly)
-  expect run(edit line, two_pegs, fates, max_tries: 200)?.cause == :no_reply
+  expect line.stop_of(two_pegs, fates, max_tries: 200)?.cause == :no_reply
   line.let_replies_arrive()
-  expect run(edit line, two_pegs, []) is none
+  expect line.stop_of(two_pegs, []) is none
 }
 
 // The first job hears one of the two replies to its `:begin`, and neither of those to its `:raise`.
@@ -171,44 +169,44 @@ const slow_start: List<Fate> = [:reply_late, :reply_one_behind, :reply_late, :re
 
 test "the first job's late acknowledgments don't count for the second" {
   var line = line_for(two_pegs)
-  expect run(edit line, two_pegs, slow_start)?.cause == :no_reply
+  expect line.stop_of(two_pegs, slow_start)?.cause == :no_reply
   line.let_replies_arrive()
   expect line.arrived.map(reply => reply.frame.command) == [:begin, :raise, :raise]
 
-  expect run(edit line, two_pegs, [:lost, :lost])?.cause == :no_reply
+  expect line.stop_of(two_pegs, [:lost, :lost])?.cause == :no_reply
   expect line.sent.map(frame => frame.command) == [:begin, :begin]
 }
 
 test "the first job's refusal doesn't stop the second, even if it arrives after that has begun" {
   var line = line_for(two_pegs)
-  expect run(edit line, two_pegs, [:jams_slowly], max_tries: 1)?.cause == :no_reply
+  expect line.stop_of(two_pegs, [:jams_slowly], max_tries: 1)?.cause == :no_reply
   expect line.on_the_way.map(reply => reply.frame.kind) == [:refused(:jammed)]
 
-  expect run(edit line, two_pegs, []) is none
-  expect_finished(line, two_pegs)
+  expect line.stop_of(two_pegs, []) is none
+  line.expect_finished(two_pegs)
 }
 
 test "the first job's acknowledgments don't hurry the second, even once that has begun" {
   var line = line_for(two_pegs)
-  expect run(edit line, two_pegs, slow_start)?.cause == :no_reply
+  expect line.stop_of(two_pegs, slow_start)?.cause == :no_reply
   expect line.on_the_way.map(reply => reply.frame.command) == [:begin, :raise, :raise]
 
   fates = List.filled(3, Fate.held_up_one_behind)
-  expect run(edit line, two_pegs, fates, max_tries: 4) is none
+  expect line.stop_of(two_pegs, fates, max_tries: 4) is none
   expect line.sent_early.is_empty()
-  expect_finished(line, two_pegs)
+  line.expect_finished(two_pegs)
 }
 
 test "a board is finished on a line that holds late replies, wherever the first job stopped" {
   good = List.filled(each(0..two_pegs.plan().size), Fate.answered)
   var line = line_for(two_pegs)
-  stopped = run(edit line, two_pegs, good + [:reply_late, :reply_late]) else panic("it gives up")
+  stopped = line.stop_of(two_pegs, good + [:reply_late, :reply_late]) else panic("it gives up")
   line.let_replies_arrive()
 
   rest = rest_of(edit line, stopped)
-  expect run(edit line, rest, [:lost]) is none
+  expect line.stop_of(rest, [:lost]) is none
   expect line.sent_early.is_empty()
-  expect_finished(line, two_pegs)
+  line.expect_finished(two_pegs)
 }
 
 // The command that sets this peg has a checksum that ends in 0xA5, the byte that starts a frame.
@@ -216,7 +214,7 @@ const one_peg = Job { pegs: [at(238, 100)], peg_radius: radius }
 
 // Runs `one_peg`, whose sixth command sets the peg.
 fn stop_at_the_peg(edit line: BadLine, trouble: [Fate]) -> Stopped {
-  run(edit line, one_peg, List.filled(5, Fate.answered) + trouble) else panic("it stops")
+  line.stop_of(one_peg, List.filled(5, Fate.answered) + trouble) else panic("it stops")
 }
 
 test "a peg isn't set twice if its command reaches the gantry after the job gave up" {
@@ -224,8 +222,8 @@ test "a peg isn't set twice if its command reaches the gantry after the job gave
   stopped = stop_at_the_peg(edit line, [:held_up, :held_up])
 
   rest = rest_of(edit line, stopped)
-  expect run(edit line, rest, []) is none
-  expect_finished(line, one_peg)
+  expect line.stop_of(rest, []) is none
+  line.expect_finished(one_peg)
 }
 
 test "a peg isn't set twice if the next frame completes its command, which was cut short" {
@@ -236,19 +234,19 @@ test "a peg isn't set twice if the next frame completes its command, which was c
   with Gantry = edit line.gantry { _ = Gantry.write(bytes[..14]) }
 
   rest = rest_of(edit line, stopped)
-  expect run(edit line, rest, []) is none
-  expect_finished(line, one_peg)
+  expect line.stop_of(rest, []) is none
+  line.expect_finished(one_peg)
 }
 
 test "the rest of a job waits for a drill that's still on its way" {
   var line = line_for(three_pegs)
   good = List.filled(three_pegs.plan().find(:drill(middle)) else panic("it drills"), Fate.answered)
-  stopped = run(edit line, three_pegs, good + [:held_up, :held_up]) else panic("it gives up")
+  stopped = line.stop_of(three_pegs, good + [:held_up, :held_up]) else panic("it gives up")
   expect stopped.cause == :no_reply and stopped.in_doubt is none
 
   line.start_job([:held_up])
   with Gantry = edit line {
-    again = stop_of_asking(stopped) else panic("it didn't wait for the gantry")
+    again = failure_of_rest(stopped) else panic("it didn't wait for the gantry")
     expect again.cause == :no_reply and again.remaining.sorted() == three_pegs.pegs
     expect Gantry.gantry.holes == [left]
 
@@ -261,7 +259,7 @@ test "the rest of a job waits for a drill that's still on its way" {
   expect line.heard.last() == Frame { ..line.sent[1], kind: :acknowledged }
 }
 
-fn stop_of_asking(stopped: Stopped) -> Stopped? {
+fn failure_of_rest(stopped: Stopped) -> Stopped? {
   _ = stopped.rest_of_job(_ => panic("it asked"), Patience { max_tries: 1 }) catch again {
     return again
   }
@@ -275,14 +273,14 @@ test "a peg isn't set twice after six jobs that each hear only the one before" {
   for heard in 0..6 {
     last: Fate = if heard < 5 { :reply_late } else { :held_up }
     fates = List.filled(heard, Fate.reply_one_behind) + [last]
-    stopped = run(edit line, job, fates, max_tries: 1) else panic("it gives up")
+    stopped = line.stop_of(job, fates, max_tries: 1) else panic("it gives up")
     job = rest_of(edit line, stopped, [:held_up_one_behind])
   }
 
   line.let_requests_arrive()
   line.let_replies_arrive()
-  expect run(edit line, job, []) is none
-  expect_finished(line, one_peg)
+  expect line.stop_of(job, []) is none
+  line.expect_finished(one_peg)
 }
 
 // Compares a report with the frames that the line saw, and with the board.
@@ -311,16 +309,14 @@ fn expect_true_report(stopped: Stopped, job: Job, line: BadLine) {
   expect stopped.cause == cause
 }
 
-fn expect_finished(line: BadLine, job: Job) {
-  expect line.gantry.standing.sorted() == (job.standing + job.pegs).sorted()
-  expect line.gantry.struck.is_empty() and line.gantry.forced.is_empty()
+fn BadLine.expect_finished(self, job: Job) {
+  expect_finished(@gantry, job)
 
   // Each hole was drilled until a job heard that it was done, and never after that.
-  expect line.finished_holes.sorted() == job.pegs.sorted()
-  expect line.drilled_again.is_empty()
+  expect @finished_holes.sorted() == job.pegs.sorted()
+  expect @drilled_again.is_empty()
 }
 
-type Percent = Int where 0 <= it <= 100
 type FewTries = Int where 1 <= it <= 3
 
 // A job whose trouble starts when it has `percent_left` of its commands to go.
@@ -342,9 +338,9 @@ test "however often a job stops, each report is true and the board gets finished
   whole_job = crowded_job(cells)
   var job = copy whole_job, line = line_for(whole_job)
   for attempt in attempts {
-    stop = run(edit line, job, attempt.fates_for(job), attempt.max_tries)
+    stop = line.stop_of(job, attempt.fates_for(job), attempt.max_tries)
     expect line.sent_early.is_empty()
-    stopped = stop else return expect_finished(line, whole_job)
+    stopped = stop else return line.expect_finished(whole_job)
     expect_true_report(stopped, job, line)
 
     job = rest_of(edit line, stopped)
@@ -354,8 +350,8 @@ test "however often a job stops, each report is true and the board gets finished
     }
   }
 
-  expect run(edit line, job, []) is none
-  expect_finished(line, whole_job)
+  expect line.stop_of(job, []) is none
+  line.expect_finished(whole_job)
 }
 
 type ShortTrouble = List<Fate> where it.size <= 3
@@ -369,7 +365,7 @@ test "whatever happens to a peg's command, the rest of the job starts from the r
   at = commands.find(:set_peg(each(two_pegs.pegs))) else panic("the plan sets each peg")
   var line = line_for(two_pegs)
   fates = List.filled(at, Fate.answered) + trouble
-  stopped = run(edit line, two_pegs, fates, max_tries) else return expect_finished(line, two_pegs)
+  stopped = line.stop_of(two_pegs, fates, max_tries) else return line.expect_finished(two_pegs)
 
   rest = rest_of(edit line, stopped, later_trouble)
   line.let_requests_arrive()
@@ -389,9 +385,11 @@ test "once the rest of a job is returned, nothing on the line can still move the
     var line = line_for(two_pegs), keeper = FakeKeeper.new()
     if failing_entry is some(number) { keeper = keeper.failing_at(number) }
     line.start_job(List.filled(good, Fate.answered) + trouble)
-    with Gantry = edit line {
-      peg_gantry.set_pegs(two_pegs, Patience { max_tries }, entry => keeper.store(entry))
-    } catch Stopped(stopped) {
+    stop = with Gantry = edit line {
+      stop_of(two_pegs, Patience { max_tries }, entry => keeper.store(entry))
+    }
+
+    if stop is some(stopped) {
       report = if is_from_record { report_in(keeper.record) } else { stopped }
       _ = rest_of(edit line, report, later_trouble)
 
@@ -410,16 +408,16 @@ test "replies that arrive during a later job never hurry it, stop it or falsify 
   whole_job = crowded_job(cells)
   var job = copy whole_job, line = line_for(whole_job)
   for (fates, max_tries) in attempts {
-    stop = run(edit line, job, fates, max_tries)
+    stop = line.stop_of(job, fates, max_tries)
     expect line.sent_early.is_empty()
-    stopped = stop else return expect_finished(line, whole_job)
+    stopped = stop else return line.expect_finished(whole_job)
     expect_true_report(stopped, job, line)
 
     job = rest_of(edit line, stopped, line.fates)
   }
 
-  expect run(edit line, job, []) is none
-  expect_finished(line, whole_job)
+  expect line.stop_of(job, []) is none
+  line.expect_finished(whole_job)
 }
 
 type Sequence = u32 where it < 6
@@ -442,8 +440,8 @@ test "a job does just what it would on a clear line, whatever old replies come b
   // These would let an old reply through in place of the job's own, and so hold that up.
   same_fates = fates.filter(fate => fate is not :reply_one_behind | :held_up_one_behind)
   var clear = line_for(one_peg), line = line_with_old_replies(replies)
-  expect run(edit line, one_peg, same_fates, max_tries)
-    == run(edit clear, one_peg, same_fates, max_tries)
+  expect line.stop_of(one_peg, same_fates, max_tries)
+    == clear.stop_of(one_peg, same_fates, max_tries)
 
   expect line.sent.map(frame => frame.command) == clear.sent.map(frame => frame.command)
   expect line.sent_early.is_empty()
