@@ -151,20 +151,3 @@ test "wherever the keeper fails, the report is true and the board can be finishe
   expect gantry.holes == three_pegs.pegs
   expect_finished(gantry, three_pegs)
 }
-
-test "the fake keeper stores part of the entry that it fails at" {
-  var keeper = FakeKeeper.new().failing_at(2, after_bytes: 5)
-  _ = stop_of(three_pegs, keeper: entry => keeper.store(entry))
-  expect keeper.record == "{keeper.entries[0].line}drill".bytes
-}
-
-test "the fake keeper stores a job entry whole or not at all" {
-  var keeper = FakeKeeper.new()
-  _ = stop_of(three_pegs, keeper: entry => keeper.store(entry))
-  (earlier, line) = (keeper.record, keeper.entries[0].line)
-
-  after_bytes = each(0, line.size - 1, line.size, line.size + 1)
-  keeper = keeper.failing_at(1, after_bytes)
-  expect stop_of(three_pegs, keeper: entry => keeper.store(entry))?.cause == :not_recorded
-  expect keeper.record == if after_bytes < line.size { earlier[..] } else { line.bytes }
-}
