@@ -1,4 +1,6 @@
-import ../tests/helpers/jobs { at, left, lifting_to, middle, right, three_pegs }
+import ../tests/helpers/jobs {
+  Cell, at, crowded_job, left, lifting_to, middle, radius, right, three_pegs,
+}
 
 test "holes are drilled without lifting, and the head rises off each peg that it sets" {
   expected: List<Command> = [
@@ -76,4 +78,25 @@ test "pegs may touch, and those that are standing already may even overlap" {
 test "an overlap names both pegs" {
   expect "{Overlap { peg: left, other: at(110, 100) }}"
     == "the peg at (100, 100) would overlap the one at (110, 100)"
+}
+
+test "after its first travel, the head is lifted only where a peg is in its way" (
+  cells: List<(Cell, Cell, Bool)>,
+) {
+  job = crowded_job(cells)
+  var head: Point? = none, is_raised = false, standing = copy job.standing
+  for command in job.plan() {
+    match command {
+      :raise | :lower => is_raised = command is :raise
+      :travel(to) => {
+        if head is some(from) {
+          expect is_raised == standing.any(peg => geometry.passes_within(from, to, peg, radius))
+        }
+
+        head = to
+      }
+      :set_peg(peg) => standing.push(peg)
+      :begin | :drill(_) => {}
+    }
+  }
 }

@@ -15,6 +15,11 @@ pub const three_pegs = Job { pegs: [left, middle, right], peg_radius: radius }
 // The way from the first hole to the second is across a peg.
 pub const across_a_peg = Job { ..two_pegs, standing: [middle] }
 
+pub const four_across_a_peg = Job {
+  ..across_a_peg,
+  pegs: [left, right, at(1300, 100), at(1700, 100)],
+}
+
 pub type Percent = Int where 0 <= it <= 100
 
 pub const brush_place = at(0, 500)
