@@ -1,151 +1,11 @@
 // Jobs that stop, and the jobs that follow them on the same line.
 
-import ./peg_gantry {
-  Cause, FakeGantry, FakeKeeper, Frame, Gantry, Job, Kind, Patience, Point, Stopped, reply_from,
-}
+import ./peg_gantry { Cause, FakeKeeper, Frame, Gantry, Job, Kind, Patience, Stopped }
+import ./tests/helpers/bad_line { BadLine, Fate, FewTries, InFlight, line_for }
 import ./tests/helpers/jobs {
   Cell, Percent, at, crowded_job, left, middle, radius, three_pegs, two_pegs,
 }
-import ./tests/helpers/outcomes { expect_finished, report_in, stop_of }
-import ./tests/helpers/traffic { frame_in }
-
-// What happens to one frame that the client writes.
-type Fate =
-  | answered
-  | lost
-  | held_up  // It reaches the gantry just before the next frame that does, even a later job's.
-  | held_up_one_behind  // The same, but the oldest reply that's on the way arrives.
-  | reply_lost
-  | reply_late        // Its reply stays on the way, behind any others that are.
-  | reply_one_behind  // The same, but the oldest reply that's on the way arrives.
-  | jams
-  | jams_slowly  // The refusal stays on the way.
-  | unplugged
-
-data InFlight { frame: Frame, job_number: Int }
-
-// A line to the fake that keeps its frames in order, and knows which job each reply was meant for.
-type BadLine {
-  gantry: FakeGantry,
-  fates: List<Fate> = [],  // Once these run out, every frame is answered.
-  job_number: Int = 0,
-  held_up: List<InFlight> = [],     // Requests
-  on_the_way: List<InFlight> = [],  // Replies
-  arrived: List<InFlight> = [],
-
-  finished_holes: List<Point> = [],  // A job has heard that these were drilled.
-  drilled_again: List<Point> = [],   // The gantry was told to drill these after that.
-
-  // These are about the current job alone.
-  is_unplugged: Bool = false,
-  sent: List<Frame> = [],
-  heard: List<Frame> = [],
-  sent_early: List<Frame> = [],  // It hadn't heard its own previous command acknowledged.
-}
-
-BadLine is Gantry {
-  fn write(edit self, bytes: [u8]) -> Gantry.write {
-    request = frame_in(bytes)
-    if not @may_send(request) { @sent_early.push(request) }
-    @sent.push(request)
-    if request.command is :drill(hole) and @finished_holes.has(hole) { @drilled_again.push(hole) }
-
-    fate: Fate = if @fates.is_empty() { :answered } else { @fates.remove(0) }
-    @is_unplugged = fate is :unplugged
-    if @is_unplugged { return :closed }
-    if fate is :held_up | :held_up_one_behind {
-      @held_up.push(InFlight { frame: request, job_number: @job_number })
-    }
-
-    if fate is :held_up_one_behind { @let_one_reply_arrive() }
-    if fate is :lost | :held_up | :held_up_one_behind { return :sent }
-
-    @let_requests_arrive()
-    if fate is :jams | :jams_slowly { @jam_at(request) }
-
-    reply = reply_from(edit @gantry, bytes)
-    if fate is :reply_lost { return :sent }
-
-    @on_the_way.push(InFlight { frame: reply, job_number: @job_number })
-    if fate is :reply_one_behind { @let_one_reply_arrive() }
-    if fate is :answered | :jams { @let_replies_arrive() }
-    :sent
-  }
-
-  // It gives one frame at a time, so a job that ends leaves the rest on the line.
-  fn read(edit self) -> Gantry.read {
-    if @arrived.is_empty() { return :timed_out }
-
-    reply = @arrived.remove(0)
-    if reply.job_number == @job_number {
-      @heard.push(reply.frame)
-      if reply.frame.kind is :acknowledged and reply.frame.command is :drill(hole) {
-        @finished_holes.push_unique(hole)
-      }
-    }
-
-    :received(reply.frame.encode())
-  }
-}
-
-fn BadLine.may_send(self, request: Frame) -> Bool {
-  previous = @sent.last() else return true
-  request == previous or @heard.has(Frame { ..previous, kind: :acknowledged })
-}
-
-// A resend can't jam the gantry, and nothing can jam one that's jammed already. A jam that was
-// named for such a frame would be left over for a later job.
-fn BadLine.jam_at(edit self, request: Frame) {
-  var trial = @gantry.jamming_at(request.command)
-  _ = reply_from(edit trial, request.encode())
-  if trial.is_jammed and not @gantry.is_jammed { @gantry = @gantry.jamming_at(request.command) }
-}
-
-fn BadLine.let_requests_arrive(edit self) {
-  for request in replace(edit @held_up, []) {
-    reply = reply_from(edit @gantry, request.frame.encode())
-    @on_the_way.push(InFlight { ..request, frame: reply })
-  }
-}
-
-fn BadLine.let_replies_arrive(edit self) { @arrived.append(replace(edit @on_the_way, [])) }
-
-fn BadLine.let_one_reply_arrive(edit self) {
-  if not @on_the_way.is_empty() { @arrived.push(@on_the_way.remove(0)) }
-}
-
-// Clears any jam, and starts the record of a new job.
-fn BadLine.start_job(edit self, fates: [Fate]) {
-  self = BadLine { ..self, fates, job_number: @job_number + 1, sent: [], heard: [], sent_early: [] }
-  @gantry.clear_jam()
-}
-
-// `stop_of`, for a new job whose frames meet these fates.
-fn BadLine.stop_of(edit self, job: Job, fates: [Fate], max_tries: Int = 2) -> Stopped? {
-  @start_job(fates)
-  with Gantry = edit self { stop_of(job, Patience { max_tries }) }
-}
-
-// It looks at the board when it's asked to, and tries again until the gantry has caught up.
-fn rest_of(edit line: BadLine, stopped: Stopped, fates: [Fate] = []) -> Job {
-  line.start_job(fates)
-  patience = Patience { max_tries: 1 }
-  with Gantry = edit line {
-    for _ in 0..=fates.size + 1 {
-      rest = stopped.rest_of_job(peg => Gantry.gantry.standing.has(peg), patience) catch _ {
-        continue
-      }
-
-      return rest
-    }
-  }
-
-  panic("the line is good once its fates have run out")
-}
-
-fn line_for(job: Job) -> BadLine {
-  BadLine { gantry: FakeGantry.new(job.peg_radius, job.standing) }
-}
+import ./tests/helpers/outcomes { report_in, stop_of }
 
 test "the first job's late refusal doesn't stop the second" {
   var line = line_for(two_pegs)
@@ -203,7 +63,7 @@ test "a board is finished on a line that holds late replies, wherever the first 
   stopped = line.stop_of(two_pegs, good + [:reply_late, :reply_late]) else panic("it gives up")
   line.let_replies_arrive()
 
-  rest = rest_of(edit line, stopped)
+  rest = line.rest_of(stopped)
   expect line.stop_of(rest, [:lost]) is none
   expect line.sent_early.is_empty()
   line.expect_finished(two_pegs)
@@ -221,7 +81,7 @@ test "a peg isn't set twice if its command reaches the gantry after the job gave
   var line = line_for(one_peg)
   stopped = stop_at_the_peg(edit line, [:held_up, :held_up])
 
-  rest = rest_of(edit line, stopped)
+  rest = line.rest_of(stopped)
   expect line.stop_of(rest, []) is none
   line.expect_finished(one_peg)
 }
@@ -233,7 +93,7 @@ test "a peg isn't set twice if the next frame completes its command, which was c
   expect bytes[14] == bytes[0]
   with Gantry = edit line.gantry { _ = Gantry.write(bytes[..14]) }
 
-  rest = rest_of(edit line, stopped)
+  rest = line.rest_of(stopped)
   expect line.stop_of(rest, []) is none
   line.expect_finished(one_peg)
 }
@@ -274,7 +134,7 @@ test "a peg isn't set twice after six jobs that each hear only the one before" {
     last: Fate = if heard < 5 { :reply_late } else { :held_up }
     fates = List.filled(heard, Fate.reply_one_behind) + [last]
     stopped = line.stop_of(job, fates, max_tries: 1) else panic("it gives up")
-    job = rest_of(edit line, stopped, [:held_up_one_behind])
+    job = line.rest_of(stopped, [:held_up_one_behind])
   }
 
   line.let_requests_arrive()
@@ -309,16 +169,6 @@ fn expect_true_report(stopped: Stopped, job: Job, line: BadLine) {
   expect stopped.cause == cause
 }
 
-fn BadLine.expect_finished(self, job: Job) {
-  expect_finished(@gantry, job)
-
-  // Each hole was drilled until a job heard that it was done, and never after that.
-  expect @finished_holes.sorted() == job.pegs.sorted()
-  expect @drilled_again.is_empty()
-}
-
-type FewTries = Int where 1 <= it <= 3
-
 // A job whose trouble starts when it has `percent_left` of its commands to go.
 data Attempt {
   percent_left: Percent,
@@ -331,11 +181,9 @@ fn Attempt.fates_for(self, job: Job) -> List<Fate> {
   List.filled(job.plan().size * (100 - @percent_left) / 100, Fate.answered) + @trouble
 }
 
-test "however often a job stops, each report is true and the board gets finished" (
-  cells: List<(Cell, Cell, Bool)>,
-  attempts: List<Attempt>,
-) {
-  whole_job = crowded_job(cells)
+// Each attempt goes on from the last one's report. If its trouble goes on, `rest_of_job` meets what
+// the job left of it.
+fn expect_to_finish_after(attempts: [Attempt], whole_job: Job, does_trouble_go_on: Bool) {
   var job = copy whole_job, line = line_for(whole_job)
   for attempt in attempts {
     stop = line.stop_of(job, attempt.fates_for(job), attempt.max_tries)
@@ -343,7 +191,7 @@ test "however often a job stops, each report is true and the board gets finished
     stopped = stop else return line.expect_finished(whole_job)
     expect_true_report(stopped, job, line)
 
-    job = rest_of(edit line, stopped)
+    job = line.rest_of(stopped, if does_trouble_go_on { line.fates } else { [] })
     if attempt.does_line_clear {
       line.let_requests_arrive()
       line.let_replies_arrive()
@@ -352,6 +200,13 @@ test "however often a job stops, each report is true and the board gets finished
 
   expect line.stop_of(job, []) is none
   line.expect_finished(whole_job)
+}
+
+test "however often a job stops, each report is true and the board gets finished" (
+  cells: List<(Cell, Cell, Bool)>,
+  attempts: List<Attempt>,
+) {
+  expect_to_finish_after(attempts, crowded_job(cells), does_trouble_go_on: false)
 }
 
 type ShortTrouble = List<Fate> where it.size <= 3
@@ -367,7 +222,7 @@ test "whatever happens to a peg's command, the rest of the job starts from the r
   fates = List.filled(at, Fate.answered) + trouble
   stopped = line.stop_of(two_pegs, fates, max_tries) else return line.expect_finished(two_pegs)
 
-  rest = rest_of(edit line, stopped, later_trouble)
+  rest = line.rest_of(stopped, later_trouble)
   line.let_requests_arrive()
   expect rest.standing == line.gantry.standing
 }
@@ -391,7 +246,7 @@ test "once the rest of a job is returned, nothing on the line can still move the
 
     if stop is some(stopped) {
       report = if is_from_record { report_in(keeper.record) } else { stopped }
-      _ = rest_of(edit line, report, later_trouble)
+      _ = line.rest_of(report, later_trouble)
 
       done = line.gantry.carried_out.size
       line.gantry.clear_jam()
@@ -405,19 +260,11 @@ test "replies that arrive during a later job never hurry it, stop it or falsify 
   cells: List<(Cell, Cell, Bool)>,
   attempts: List<(List<Fate>, FewTries)>,
 ) {
-  whole_job = crowded_job(cells)
-  var job = copy whole_job, line = line_for(whole_job)
-  for (fates, max_tries) in attempts {
-    stop = line.stop_of(job, fates, max_tries)
-    expect line.sent_early.is_empty()
-    stopped = stop else return line.expect_finished(whole_job)
-    expect_true_report(stopped, job, line)
+  from_the_start = attempts.map(((trouble, max_tries)) => {
+    Attempt { percent_left: 100, trouble, max_tries, does_line_clear: false }
+  })
 
-    job = rest_of(edit line, stopped, line.fates)
-  }
-
-  expect line.stop_of(job, []) is none
-  line.expect_finished(whole_job)
+  expect_to_finish_after(from_the_start, crowded_job(cells), does_trouble_go_on: true)
 }
 
 type Sequence = u32 where it < 6
