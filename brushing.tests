@@ -10,7 +10,8 @@ import ./tests/helpers/jobs {
   Cell, FewHoles, at, brush_place, crowded_job, left, lifting_to, middle, radius, right, three_pegs,
   with_brush,
 }
-import ./tests/helpers/outcomes { expect_finished, report_in, stop_of }
+import ./tests/helpers/outcomes { expect_finished, stop_of }
+import ./tests/helpers/records { report_in }
 import ./tests/helpers/traffic { sent_commands }
 
 with Gantry = FakeGantry.new(radius)

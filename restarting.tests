@@ -5,7 +5,8 @@ import ./tests/helpers/bad_line { BadLine, Fate, FewTries, InFlight, line_for }
 import ./tests/helpers/jobs {
   Cell, Percent, at, crowded_job, left, middle, radius, three_pegs, two_pegs,
 }
-import ./tests/helpers/outcomes { report_in, stop_of }
+import ./tests/helpers/outcomes { stop_of }
+import ./tests/helpers/records { report_in }
 
 test "the first job's late refusal doesn't stop the second" {
   var line = line_for(two_pegs)

@@ -9,6 +9,7 @@ pub const left = at(100, 100)
 pub const middle = at(500, 100)
 pub const right = at(900, 100)
 
+pub const one_peg = Job { pegs: [left], peg_radius: radius }
 pub const two_pegs = Job { pegs: [left, right], peg_radius: radius }
 pub const three_pegs = Job { pegs: [left, middle, right], peg_radius: radius }
 

@@ -1,8 +1,6 @@
 // How a job ended, and how it left the board.
 
-import ../../peg_gantry {
-  Entry, FakeGantry, Job, Patience, Stopped, keep_nothing, read_record, set_pegs,
-}
+import ../../peg_gantry { Entry, FakeGantry, Job, Patience, Stopped, keep_nothing, set_pegs }
 
 // Runs the job as `set_pegs` does. Returns none if it finishes.
 pub fn stop_of(
@@ -12,11 +10,6 @@ pub fn stop_of(
 ) -> Stopped? {
   set_pegs(job, patience, keeper) catch Stopped(stopped) { return stopped }
   none
-}
-
-pub fn report_in(record: [u8]) -> Stopped {
-  :interrupted(stopped) = read_record(record) else panic("the record is unfinished")
-  stopped
 }
 
 // Each of the job's pegs stands once, in a hole, and no peg was struck.

@@ -1,12 +1,13 @@
 // Jobs that keep a record.
 
 import tasks
-import ./peg_gantry {
+import ../peg_gantry {
   Event, FakeGantry, FakeKeeper, Gantry, Job, Overlap, Progress, Stopped, set_pegs,
 }
-import ./tests/helpers/jobs { Cell, crowded_job, left, middle, radius, right, three_pegs }
-import ./tests/helpers/outcomes { expect_finished, stop_of }
-import ./tests/helpers/traffic { sent_commands }
+import ./helpers/jobs { Cell, crowded_job, left, middle, radius, right, three_pegs }
+import ./helpers/outcomes { expect_finished, stop_of }
+import ./helpers/records { three_pegs_lines }
+import ./helpers/traffic { sent_commands }
 
 const three_pegs_events: List<Event> = [
   :job(three_pegs),
@@ -34,6 +35,12 @@ test "a record has a line for the job, each hole, each peg before and after, and
   expect keeper.record.count(byte => byte == '\n') == 11
   expect keeper.entries[5].progress
     == Progress { holes_drilled: 3, holes_planned: 3, pegs_set: 1, pegs_planned: 3 }
+}
+
+test "a job stores the lines that README.md shows" {
+  var keeper = FakeKeeper.new()
+  expect stop_of(three_pegs, keeper: entry => keeper.store(entry)) is none
+  expect keeper.record == three_pegs_lines.join("").bytes
 }
 
 test "resends add no entries"
