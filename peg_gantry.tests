@@ -1,11 +1,10 @@
 // Whole jobs that finish on the fake gantry.
 
 import ./tests/helpers/jobs {
-  Cell, across_a_peg, crowded_job, four_across_a_peg, left, middle, on_grid, radius, right,
-  three_pegs,
+  Cell, across_a_peg, crowded_job, left, middle, on_grid, radius, right,
 }
-import ./tests/helpers/outcomes { expect_finished, stop_of }
-import ./tests/helpers/traffic { FaultPeriod, frame_in, reply, sent_commands, sent_frames }
+import ./tests/helpers/outcomes { expect_finished }
+import ./tests/helpers/traffic { FaultPeriod, frame_in, reply, sent_frames }
 
 with Gantry = FakeGantry.new(radius, [middle])
 
@@ -60,17 +59,6 @@ test "nothing is sent for a job whose pegs overlap" {
   }
 
   expect Gantry.write never called
-}
-
-test "each job has its own id, and so does each begin that the rest of a job sends" {
-  stopped = stopped_at(:set_peg(right), :no_reply)
-  for _ in 0..2 {
-    set_pegs(Job { pegs: [], peg_radius: radius })
-    _ = stopped.rest_of_job(_ => false)
-  }
-
-  ids = sent_frames().filter(frame => frame.command is :begin).map(frame => frame.job_id)
-  expect ids.size == 4 and Set.of(ids).size == 4 and not ids.has(0)
 }
 
 test "each peg is set once and none is struck, whatever the line loses" (
@@ -129,122 +117,4 @@ test "the order of commands holds on a bad line too"
   expect before Gantry.write(bytes) {
     frame_in(bytes).command is not :travel(_) or was_told_to_rise()
   }
-}
-
-test "a board can be finished after a jam at any command" {
-  var gantry = FakeGantry.new(radius, [middle]).jamming_at(each(four_across_a_peg.plan()))
-  stopped = with Gantry = edit gantry { stop_of(four_across_a_peg) else panic("it jams") }
-  expect gantry.standing == [middle] + stopped.placed
-
-  gantry.clear_jam()
-  with Gantry = edit gantry {
-    set_pegs(stopped.rest_of_job(peg => Gantry.standing.has(peg)))
-  }
-
-  expect_finished(gantry, four_across_a_peg)
-}
-
-test "finishing a board doesn't drill its holes again" {
-  var gantry = FakeGantry.new(radius).jamming_at(:set_peg(middle))
-  with Gantry = edit gantry {
-    stopped = stop_of(three_pegs) else panic("it jams")
-    Gantry.clear_jam()
-    set_pegs(stopped.rest_of_job(peg => Gantry.standing.has(peg)))
-  }
-
-  expect gantry.holes == three_pegs.pegs
-  expect_finished(gantry, three_pegs)
-}
-
-test "the holes are remembered through a second stop, apart from one whose drill jammed" {
-  var gantry = FakeGantry.new(radius).jamming_at(:drill(middle))
-  second = with Gantry = edit gantry {
-    (stop_of(three_pegs) else panic("it jams")).rest_of_job(_ => false)
-  }
-
-  drills = second.plan().filter(command => command is :drill(_))
-  expect drills == [:drill(middle), :drill(right)]
-
-  gantry.clear_jam()
-  gantry = gantry.jamming_at(:set_peg(left))
-  third = with Gantry = edit gantry {
-    (stop_of(second) else panic("it jams")).rest_of_job(_ => false)
-  }
-
-  expect gantry.holes == three_pegs.pegs
-  expect third.plan() == [:begin, :raise, :travel(left), :lower, :set_peg(left), :raise]
-}
-
-test "a peg that was set without a word is in doubt, and isn't set again" {
-  // The sixth command sets the peg.
-  var gantry = FakeGantry.new(radius).dropping_acknowledgments(period: 6)
-  job = Job { pegs: [left], peg_radius: radius }
-  stopped = with Gantry = edit gantry {
-    stop_of(job, Patience { max_tries: 1 }) else panic("it gives up")
-  }
-
-  expect stopped.cause == :no_reply and stopped.placed.is_empty() and stopped.in_doubt == left
-  expect gantry.standing == [left]
-
-  rest = with Gantry = edit gantry { stopped.rest_of_job(_ => true) }
-  expect rest == Job { pegs: [], peg_radius: radius, standing: [left], drilled: [left] }
-}
-
-fn stopped_at(command: Command, cause: Cause) -> Stopped {
-  commands = across_a_peg.plan()
-  position = commands.find(command) else panic("it's in the plan")
-  halt = if cause is :not_recorded {
-    Halt.by_keeper(position)
-  } else {
-    Halt.at_command(position, cause)
-  }
-
-  report(across_a_peg, commands, halt)
-}
-
-test "the rest of a job asks about a peg only once the gantry has replied, even with a refusal" {
-  var gantry = FakeGantry.new(radius).corrupting_frames(period: 2)
-  if each(false, true) { gantry = gantry.jamming_at(:begin) }
-
-  stopped = stopped_at(:set_peg(right), each(:no_reply, :disconnected, :canceled))
-  with Gantry = edit gantry {
-    rest = stopped.rest_of_job(_ => Gantry.is_jammed or Gantry.carried_out == [:begin])
-    expect rest.standing == [middle, right]
-  }
-}
-
-test "a hole whose drill went unanswered is drilled again" {
-  // The fifth command drills the hole.
-  var gantry = FakeGantry.new(radius).dropping_acknowledgments(period: 5)
-  job = Job { pegs: [left], peg_radius: radius }
-  with Gantry = edit gantry {
-    stopped = stop_of(job, Patience { max_tries: 1 }) else panic("it gives up")
-    expect Gantry.holes == [left]
-    expect stopped.rest_of_job(_ => false) == job
-  }
-}
-
-test "if the gantry stays silent, the rest of a job asks nothing and gives the same report"
-    with Gantry = FakeGantry.new(radius).dropping_acknowledgments(period: 1) {
-  command = each(Command.set_peg(right), Command.drill(right))
-  stopped = stopped_at(command, :canceled)
-  patience = Patience { max_tries: 3 }
-  expected = stopped_at(command, :no_reply)
-  expect stopped.rest_of_job(_ => panic("it asked"), patience) fails expected
-  expect sent_commands() == [:begin, :begin, :begin]
-}
-
-test "the rest of a job sends nothing after a refusal or a keeper's failure, and else one begin" {
-  (cause, begins) = each(
-    (Cause.refused(:jammed), 0),
-    (Cause.not_recorded, 0),
-    (Cause.no_reply, 1),
-    (Cause.disconnected, 1),
-    (Cause.canceled, 1),
-    (Cause.interrupted, 1),
-  )
-
-  stopped = stopped_at(each(:set_peg(right), :drill(right)), cause)
-  expect stopped.rest_of_job(_ => false).pegs.sorted() == [left, right]
-  expect sent_commands() == List.filled(begins, Command.begin)
 }

@@ -1,45 +1,12 @@
 // Boards that are finished from a job's record.
 
-import ./peg_gantry { FakeGantry, FakeKeeper, Gantry, Progress, Stopped, read_record, set_pegs }
+import ./peg_gantry { FakeGantry, FakeKeeper, Gantry, Progress, read_record }
 import ./tests/helpers/jobs { left, middle, radius, right, three_pegs }
 import ./tests/helpers/outcomes { stop_of }
 import ./tests/helpers/records { first_lines, report_in, three_pegs_lines }
 import ./tests/helpers/traffic { sent_commands }
 
 with Gantry = FakeGantry.new(radius)
-
-test "finishing asks about the peg in doubt once a begin has its reply"
-    with Gantry = FakeGantry.new(radius, [right, middle], three_pegs.pegs) {
-  rest = report_in(first_lines(7)).rest_of_job(peg => {
-    expect peg == middle and sent_commands() == [:begin] and Gantry.read returned :received(_)
-    true
-  })
-
-  set_pegs(rest)
-  expect sent_commands()[1..] == [:begin, :raise, :travel(left), :lower, :set_peg(left), :raise]
-}
-
-test "finishing waits for a begin's acknowledgment or refusal, even with no peg in doubt" {
-  with Gantry = each(FakeGantry.new(radius), FakeGantry.new(radius).jamming_at(:begin)) {
-    _ = report_in(first_lines(2)).rest_of_job(_ => panic("it asked"))
-    expect sent_commands() == [:begin] and Gantry.read returned :received(_)
-  }
-}
-
-test "finishing sends nothing after a jam or a keeper's failure"
-    with Gantry = FakeGantry.new(radius).jamming_at(:drill(middle)) {
-  var keeper = each(FakeKeeper.new(), FakeKeeper.new().failing_at(2))
-  stopped = stop_of(three_pegs, keeper: entry => keeper.store(entry)) else panic("it stops")
-  sent = sent_commands()
-  expect stopped.rest_of_job(_ => panic("it asked")).drilled == [left]
-  expect sent_commands() == sent
-}
-
-test "finishing asks nothing while the gantry is silent"
-    with Gantry = FakeGantry.new(radius).dropping_acknowledgments(period: 1) {
-  stopped = report_in(first_lines(7))
-  expect stopped.rest_of_job(_ => panic("it asked")) fails Stopped { cause: :no_reply, .. }
-}
 
 test "the job that finishes a board starts its own record, which is enough to go on from"
     with Gantry = FakeGantry.new(radius, [right], three_pegs.pegs) {

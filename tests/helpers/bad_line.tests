@@ -3,6 +3,8 @@
 import ../../peg_gantry { FakeGantry, Frame, Gantry, Job, Patience, Point, Stopped, reply_from }
 import ./outcomes { expect_finished, stop_of }
 import ./outcomes { expect_finished, stop_of }
+import ./outcomes { expect_finished, stop_of }
+import ./traffic { frame_in }
 import ./traffic { frame_in }
 import ./traffic { frame_in }
 

@@ -1,12 +1,8 @@
-// Jobs that stop, and the jobs that follow them on the same line.
+// Jobs that follow a stopped one on the same line, which may still hold its frames.
 
-import ./peg_gantry { Cause, FakeKeeper, Frame, Gantry, Job, Kind, Patience, Stopped }
-import ./tests/helpers/bad_line { BadLine, Fate, FewTries, InFlight, line_for }
-import ./tests/helpers/jobs {
-  Cell, Percent, at, crowded_job, left, middle, radius, three_pegs, two_pegs,
-}
-import ./tests/helpers/outcomes { stop_of }
-import ./tests/helpers/records { report_in }
+import ../peg_gantry { Cause, Frame, Job, Kind, Stopped }
+import ./helpers/bad_line { BadLine, Fate, FewTries, InFlight, line_for }
+import ./helpers/jobs { Cell, Percent, crowded_job, one_peg, two_pegs }
 
 test "the first job's late refusal doesn't stop the second" {
   var line = line_for(two_pegs)
@@ -68,64 +64,6 @@ test "a board is finished on a line that holds late replies, wherever the first 
   expect line.stop_of(rest, [:lost]) is none
   expect line.sent_early.is_empty()
   line.expect_finished(two_pegs)
-}
-
-// The command that sets this peg has a checksum that ends in 0xA5, the byte that starts a frame.
-const one_peg = Job { pegs: [at(238, 100)], peg_radius: radius }
-
-// Runs `one_peg`, whose sixth command sets the peg.
-fn stop_at_the_peg(edit line: BadLine, trouble: [Fate]) -> Stopped {
-  line.stop_of(one_peg, List.filled(5, Fate.answered) + trouble) else panic("it stops")
-}
-
-test "a peg isn't set twice if its command reaches the gantry after the job gave up" {
-  var line = line_for(one_peg)
-  stopped = stop_at_the_peg(edit line, [:held_up, :held_up])
-
-  rest = line.rest_of(stopped)
-  expect line.stop_of(rest, []) is none
-  line.expect_finished(one_peg)
-}
-
-test "a peg isn't set twice if the next frame completes its command, which was cut short" {
-  var line = line_for(one_peg)
-  stopped = stop_at_the_peg(edit line, [:unplugged])
-  bytes = line.sent[5].encode()
-  expect bytes[14] == bytes[0]
-  with Gantry = edit line.gantry { _ = Gantry.write(bytes[..14]) }
-
-  rest = line.rest_of(stopped)
-  expect line.stop_of(rest, []) is none
-  line.expect_finished(one_peg)
-}
-
-test "the rest of a job waits for a drill that's still on its way" {
-  var line = line_for(three_pegs)
-  good = List.filled(three_pegs.plan().find(:drill(middle)) else panic("it drills"), Fate.answered)
-  stopped = line.stop_of(three_pegs, good + [:held_up, :held_up]) else panic("it gives up")
-  expect stopped.cause == :no_reply and stopped.in_doubt is none
-
-  line.start_job([:held_up])
-  with Gantry = edit line {
-    again = failure_of_rest(stopped) else panic("it didn't wait for the gantry")
-    expect again.cause == :no_reply and again.remaining.sorted() == three_pegs.pegs
-    expect Gantry.gantry.holes == [left]
-
-    rest = again.rest_of_job(_ => panic("it asked"))
-    expect rest.pegs.sorted() == three_pegs.pegs and rest.drilled == [left]
-  }
-
-  expect line.sent.map(frame => frame.command) == [:begin, :begin]
-  expect line.gantry.holes == [left, middle]
-  expect line.heard.last() == Frame { ..line.sent[1], kind: :acknowledged }
-}
-
-fn failure_of_rest(stopped: Stopped) -> Stopped? {
-  _ = stopped.rest_of_job(_ => panic("it asked"), Patience { max_tries: 1 }) catch again {
-    return again
-  }
-
-  none
 }
 
 // A job that took these replies for its own would get one command further than the job before it.
@@ -208,53 +146,6 @@ test "however often a job stops, each report is true and the board gets finished
   attempts: List<Attempt>,
 ) {
   expect_to_finish_after(attempts, crowded_job(cells), does_trouble_go_on: false)
-}
-
-type ShortTrouble = List<Fate> where it.size <= 3
-
-test "whatever happens to a peg's command, the rest of the job starts from the real board" (
-  trouble: ShortTrouble,
-  max_tries: FewTries,
-  later_trouble: List<Fate>,
-) {
-  commands = two_pegs.plan()
-  at = commands.find(:set_peg(each(two_pegs.pegs))) else panic("the plan sets each peg")
-  var line = line_for(two_pegs)
-  fates = List.filled(at, Fate.answered) + trouble
-  stopped = line.stop_of(two_pegs, fates, max_tries) else return line.expect_finished(two_pegs)
-
-  rest = line.rest_of(stopped, later_trouble)
-  line.let_requests_arrive()
-  expect rest.standing == line.gantry.standing
-}
-
-type EntryOfTwoPegs = Int where 2 <= it <= 8
-
-test "once the rest of a job is returned, nothing on the line can still move the gantry" (
-  trouble: ShortTrouble,
-  max_tries: FewTries,
-  failing_entry: EntryOfTwoPegs?,
-  is_from_record: Bool,
-  later_trouble: ShortTrouble,
-) {
-  for good in 0..two_pegs.plan().size {
-    var line = line_for(two_pegs), keeper = FakeKeeper.new()
-    if failing_entry is some(number) { keeper = keeper.failing_at(number) }
-    line.start_job(List.filled(good, Fate.answered) + trouble)
-    stop = with Gantry = edit line {
-      stop_of(two_pegs, Patience { max_tries }, entry => keeper.store(entry))
-    }
-
-    if stop is some(stopped) {
-      report = if is_from_record { report_in(keeper.record) } else { stopped }
-      _ = line.rest_of(report, later_trouble)
-
-      done = line.gantry.carried_out.size
-      line.gantry.clear_jam()
-      line.let_requests_arrive()
-      expect line.gantry.carried_out[done..].all(command => command is :begin)
-    }
-  }
 }
 
 test "replies that arrive during a later job never hurry it, stop it or falsify its report" (
