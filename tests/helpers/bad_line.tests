@@ -4,6 +4,8 @@ import ../../peg_gantry { FakeGantry, Frame, Gantry, Job, Patience, Point, Stopp
 import ./outcomes { expect_finished, stop_of }
 import ./outcomes { expect_finished, stop_of }
 import ./outcomes { expect_finished, stop_of }
+import ./outcomes { expect_finished, stop_of }
+import ./traffic { frame_in }
 import ./traffic { frame_in }
 import ./traffic { frame_in }
 import ./traffic { frame_in }

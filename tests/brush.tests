@@ -1,18 +1,18 @@
 // Jobs that have a brush.
 
 import crc
-import ./core/geometry
-import ./peg_gantry {
+import ../core/geometry
+import ../peg_gantry {
   BlockedBrush, Brush, Command, FakeGantry, FakeKeeper, Frame, Gantry, HolesPerVisit, Job, Overlap,
   Point, read_record, reply_from, set_pegs,
 }
-import ./tests/helpers/jobs {
+import ./helpers/jobs {
   Cell, FewHoles, at, brush_place, crowded_job, left, lifting_to, middle, radius, right, three_pegs,
   with_brush,
 }
-import ./tests/helpers/outcomes { expect_finished, stop_of }
-import ./tests/helpers/records { report_in }
-import ./tests/helpers/traffic { sent_commands }
+import ./helpers/outcomes { expect_finished, stop_of }
+import ./helpers/records { report_in }
+import ./helpers/traffic { sent_commands }
 
 with Gantry = FakeGantry.new(radius)
 
