@@ -3,8 +3,7 @@ import ../tests/helpers/jobs {
   Cell, across_a_peg, crowded_job, left, middle, one_peg, radius, right, three_pegs,
 }
 import ../tests/helpers/outcomes { stop_of }
-import ../tests/helpers/records { first_lines, report_in, three_pegs_lines }
-import ./record { record_of }
+import ../tests/helpers/records { first_lines, record_of, report_in, three_pegs_lines }
 
 with Gantry = FakeGantry.new(radius)
 

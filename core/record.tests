@@ -1,4 +1,5 @@
 import ../tests/helpers/jobs { at, radius }
+import ../tests/helpers/records { entries_for, record_of }
 
 const sample_events: List<Event> = [
   :job(Job {
@@ -26,14 +27,6 @@ const sample_record = """
   finished 1e00a6a4
 
   """
-
-fn entries_for(events: [Event]) -> List<Entry> {
-  var writer = RecordWriter.new(), entries = List<Entry>()
-  for event in events { entries.push(writer.entry_for(event)) }
-  entries
-}
-
-pub fn record_of(events: [Event]) -> Text { entries_for(events).map(entry => entry.line).join("") }
 
 test "a record has the form that README.md gives" {
   expect record_of(sample_events) == sample_record

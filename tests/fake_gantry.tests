@@ -172,9 +172,9 @@ test "the fake corrupts frames and not writes" {
   }
 }
 
-type PieceSize = Int where 1 <= it <= 60
+type WriteSize = Int where 1 <= it <= 60
 
-fn replies_to(stream: [u8], piece_size: PieceSize, edit gantry: FakeGantry) -> Gantry.read {
+fn replies_to(stream: [u8], piece_size: WriteSize, edit gantry: FakeGantry) -> Gantry.read {
   with Gantry = edit gantry {
     for piece in stream.chunks(piece_size) { _ = Gantry.write(piece) }
     Gantry.read()
@@ -183,7 +183,7 @@ fn replies_to(stream: [u8], piece_size: PieceSize, edit gantry: FakeGantry) -> G
 
 test "the fake does the same with a stream of requests, however that's cut into writes" (
   commands: List<Command>,
-  piece_size: PieceSize,
+  piece_size: WriteSize,
   corrupt: FaultPeriod,
   drop: FaultPeriod,
 ) {

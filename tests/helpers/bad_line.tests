@@ -5,6 +5,8 @@ import ./outcomes { expect_finished, stop_of }
 import ./outcomes { expect_finished, stop_of }
 import ./outcomes { expect_finished, stop_of }
 import ./outcomes { expect_finished, stop_of }
+import ./outcomes { expect_finished, stop_of }
+import ./traffic { frame_in }
 import ./traffic { frame_in }
 import ./traffic { frame_in }
 import ./traffic { frame_in }

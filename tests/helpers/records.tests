@@ -1,6 +1,7 @@
-// A sample record, and the report that a record gives.
+// Makes records, and reads the reports that they give.
 
-import ../../peg_gantry { Stopped, read_record }
+import ../../core/record { RecordWriter }
+import ../../peg_gantry { Entry, Event, Stopped, read_record }
 
 // The record that `three_pegs` makes, as README.md shows it.
 pub const three_pegs_lines: List<Text> = [
@@ -27,3 +28,11 @@ pub fn report_in(record: [u8]) -> Stopped {
   :interrupted(stopped) = read_record(record) else panic("the record is unfinished")
   stopped
 }
+
+pub fn entries_for(events: [Event]) -> List<Entry> {
+  var writer = RecordWriter.new(), entries = List<Entry>()
+  for event in events { entries.push(writer.entry_for(event)) }
+  entries
+}
+
+pub fn record_of(events: [Event]) -> Text { entries_for(events).map(entry => entry.line).join("") }
