@@ -31,19 +31,9 @@ None.
 ## Other rules
 - A peg that's listed twice, or that's listed and already standing, is an overlap, and isn't skipped.
 - Pegs may touch. A travel that's exactly a radius from a peg's center is lifted.
-- The head rises after every peg, since a low travel would start right on that peg.
-- The head is a point, and its clearance is measured from the peg's center. If it has a width that
-  matters, the caller has to add that to `peg_radius`, which also keeps the pegs further apart.
-- A job raises the head before its first travel, and again when it's done, even if it has no pegs.
-- After a stop, `set_pegs` sends nothing more, so the head may be left lowered. A frame that it had
-  already sent may still reach the gantry and move it, until `rest_of_job` has returned.
+- A job raises the head before its first travel, after every peg, and at its end, even if it has no
+  pegs. After a peg, a low travel would start right on it.
 - A `reply_timeout` of 0 sends nothing, and stops the job with `no_reply`.
-- The client doesn't know the size of the bed. A peg that's out of reach stops the job when the
-  gantry refuses the travel. That's before any peg is set if the job drills that peg's hole, but
-  may be later for one that's in `drilled`. A brush that's out of reach stops it at the first visit.
-- Lowering the head at the brush counts as a visit, so rule 3 never has to give way to rule 10.
-- A job that drills N holes or fewer makes no visit, so its brush may be anywhere.
-- The brush may be at or near one of the job's own pegs, since every visit comes before any is set.
 - A job that has both an overlap and a blocked brush is refused for the overlap.
 - A keeper that fails at `finished` stops the job too, with every peg placed.
 - A keeper that gives up because its task was canceled has failed, so the cause is `not_recorded`.
@@ -51,11 +41,9 @@ None.
   no `setting`, or any whole line after `finished`. So is a `job` whose pegs overlap.
 - Reading a record doesn't depend on the order in which a plan visits the pegs. The report's
   `remaining` is in the order of the job's list.
-- The demo starts a new board only if there's no file at `--record`'s path. An empty file is a damaged
-  record, and one that can't be read is an error.
-- The demo exits with 0 for a finished record, with 1 for a damaged one or an answer other than `y` or
-  `n`, and with 2 for `--record` without `--device`. It prints progress only with `--record`.
+- The demo exits with 0 for a finished record, and with 2 for `--record` without `--device`. It exits
+  with 1 for a record that's damaged or can't be read, and for an answer other than `y` or `n`.
 - The demo locks the record first, so it names the record if both are in use. A finished or damaged
   record needs no device, and is reported as such even if the device is in use.
-- A record that can't be locked, as in a read-only folder or on a disk without locks, is read but never
-  written, so its job stops with `not_recorded`.
+- A record that the demo can't lock, as in a read-only folder or on a disk without locks, is read but
+  never written, so its job stops with `not_recorded`. So does a job whose record is removed.
